@@ -1,0 +1,20 @@
+# Notes
+
+## Open questions about the spec
+- **Which algorithm names count?** The spec lists none, so any name of the form that OCI gives is
+  accepted: lowercase letters and digits, in parts joined by one of `+._-`. The name is part of the
+  digest, so `sha256:X` and `blake3:X` are two layers. If only `sha256` was meant, narrow `is_digest`.
+- **What if a manifest gives one layer two sizes?** No total would be right, so that manifest is
+  refused, and the queue goes on.
+- **Can a layer leave the store?** The spec doesn't say so, and the index only grows. After a
+  cleanup, make a new index and rename its file over the old one.
+
+## Rules that must always hold
+1. A stored layer is never reported as missing. While the index is being rebuilt, a lookup waits, and
+   if the index can't answer, the stack is reported as unknown.
+2. A crash of the index doesn't end the differ, or lose a stack from the queue.
+3. An answer about one digest is never taken for another's.
+4. A digest is accepted only as its algorithm name, a colon and exactly 64 lowercase hex characters.
+5. A layer listed twice in one manifest is counted once.
+6. The bytes to copy equal the sum of the missing layers' sizes.
+7. Once `add` has succeeded, its digests stay in the index, whatever crashes later.
