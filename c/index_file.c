@@ -1,0 +1,136 @@
+#define _DEFAULT_SOURCE
+#include "index_file.h"
+
+#include <errno.h>
+#include <fcntl.h>
+#include <inttypes.h>
+#include <stdio.h>
+#include <string.h>
+#include <sys/file.h>
+#include <sys/stat.h>
+#include <unistd.h>
+
+#include "fnv.h"
+
+#define FILE_NAME "digests"
+#define DRAFT_NAME "digests.new"
+#define MAGIC "layer-index 1 "
+
+// Each of the header's three numbers is 16 digits and a space or a newline.
+enum { HEADER_SIZE = sizeof MAGIC - 1 + 3 * 17 };
+
+static const IndexPosition body_start = {HEADER_SIZE, FNV_START};
+
+const char *index_strerror(int error) {
+  if (error == INDEX_ABSENT) return "the folder has no index";
+  if (error == INDEX_DAMAGED) return "the index's file is damaged";
+  return strerror(error);
+}
+
+static void format_header(IndexPosition end, char header[HEADER_SIZE + 1]) {
+  int size = sprintf(header, MAGIC "%016" PRIx64 " %016" PRIx64 " ", end.offset, end.checksum);
+  sprintf(header + size, "%016" PRIx64 "\n", fnv_add(FNV_START, header, size));
+}
+
+// The header lies within one sector, which a disk writes whole.
+static int write_header(int file, IndexPosition end) {
+  char header[HEADER_SIZE + 1];
+  format_header(end, header);
+  ssize_t written = pwrite(file, header, HEADER_SIZE, 0);
+  if (written < 0) return errno;
+  if (written < HEADER_SIZE) return EIO;
+  return fsync(file) == 0 ? 0 : errno;
+}
+
+static int read_header(int file, IndexPosition *end) {
+  char header[HEADER_SIZE + 1] = {0}, expected[HEADER_SIZE + 1];
+  struct stat status;
+  if (pread(file, header, HEADER_SIZE, 0) < 0 || fstat(file, &status) != 0) return errno;
+  if (sscanf(header, MAGIC "%16" SCNx64 " %16" SCNx64, &end->offset, &end->checksum) != 2) {
+    return INDEX_DAMAGED;
+  }
+
+  format_header(*end, expected);
+  if (memcmp(header, expected, HEADER_SIZE) != 0) return INDEX_DAMAGED;
+  return HEADER_SIZE <= end->offset && end->offset <= (uint64_t)status.st_size ? 0 : INDEX_DAMAGED;
+}
+
+// Opens the folder, and waits for its lock, which lasts until *folder is closed.
+static int lock_folder(const char *path, int lock_kind, int *folder) {
+  *folder = open(path, O_RDONLY | O_DIRECTORY | O_CLOEXEC);
+  if (*folder < 0) return errno;
+  while (flock(*folder, lock_kind) != 0) {
+    int error = errno;
+    if (error == EINTR) continue;
+    close(*folder);
+    return error;
+  }
+
+  return 0;
+}
+
+// Opens the file and reads where its body ends. The caller holds the folder's lock, so that the
+// header isn't rewritten meanwhile.
+static int open_file(int folder, int access, FILE **stream, IndexPosition *end) {
+  int file = openat(folder, FILE_NAME, access | O_CLOEXEC);
+  if (file < 0) return errno == ENOENT ? INDEX_ABSENT : errno;
+  int error = read_header(file, end);
+  if (!error && !(*stream = fdopen(file, access == O_RDONLY ? "r" : "r+"))) error = errno;
+  if (error) close(file);
+  return error;
+}
+
+// The file gets its name only once it has a header, so an empty one always means damage.
+static int create_file(int folder) {
+  int file = openat(folder, DRAFT_NAME, O_WRONLY | O_CREAT | O_TRUNC | O_CLOEXEC, 0666);
+  if (file < 0) return errno;
+  int error = write_header(file, body_start);
+  close(file);
+  if (error) return error;
+  return renameat(folder, DRAFT_NAME, folder, FILE_NAME) == 0 ? 0 : errno;
+}
+
+static void advance(IndexPosition *position, const char *bytes, size_t size) {
+  position->offset += size;
+  position->checksum = fnv_add(position->checksum, bytes, size);
+}
+
+static int append_lines(FILE *stream, IndexPosition end, const char *const *digests, size_t count) {
+  // Drop whatever an append that crashed has left.
+  int file = fileno(stream);
+  if (ftruncate(file, end.offset) != 0 || fseeko(stream, end.offset, SEEK_SET) != 0) return errno;
+
+  for (size_t i = 0; i < count; i++) {
+    if (fputs(digests[i], stream) == EOF || fputc('\n', stream) == EOF) return errno;
+    advance(&end, digests[i], strlen(digests[i]));
+    advance(&end, "\n", 1);
+  }
+
+  if (fflush(stream) != 0 || fsync(file) != 0) return errno;
+  return write_header(file, end);
+}
+
+static int append_in_folder(int folder, const char *const *digests, size_t count) {
+  FILE *stream;
+  IndexPosition end;
+  int error = open_file(folder, O_RDWR, &stream, &end);
+  if (error == INDEX_ABSENT) {
+    error = create_file(folder);
+    if (!error) error = open_file(folder, O_RDWR, &stream, &end);
+  }
+  if (error) return error;
+
+  // Every append syncs the file's name, since the one that created it may have crashed first.
+  error = fsync(folder) == 0 ? append_lines(stream, end, digests, count) : errno;
+  fclose(stream);
+  return error;
+}
+
+int index_file_append(const char *path, const char *const *digests, size_t count) {
+  int folder;
+  int error = lock_folder(path, LOCK_EX, &folder);
+  if (error) return error;
+  error = append_in_folder(folder, digests, count);
+  close(folder);
+  return error;
+}

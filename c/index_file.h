@@ -1,0 +1,30 @@
+// The index's file, which is named "digests" in the index's folder. It's text:
+//
+//   layer-index 1 END BODY_CHECKSUM HEADER_CHECKSUM
+//   sha256:...
+//   sha256:...
+//
+// The header has a fixed size, and its numbers are in hex. The body runs from there to the offset
+// END. An append syncs its lines before it moves END past them, so a crash leaves all of them or
+// none, and whatever lies beyond END is ignored. Bytes before END never change.
+//
+// A lost or altered line would make a stored layer look missing, so a file that doesn't match its
+// header is refused as a whole.
+#pragma once
+#include <stddef.h>
+#include <stdint.h>
+
+// The index's functions return 0, an errno value, or one of these.
+enum { INDEX_ABSENT = -1, INDEX_DAMAGED = -2 };
+
+const char *index_strerror(int error);
+
+// A place in the file, with the checksum of the body up to it.
+typedef struct {
+  uint64_t offset;
+  uint64_t checksum;
+} IndexPosition;
+
+// Adds the digests durably, and creates the file if there's none. Several processes may append at
+// once. It doesn't read the body, so it's quick on a large index, and it writes a repeat again.
+int index_file_append(const char *folder, const char *const *digests, size_t count);
