@@ -4,7 +4,8 @@
 #include <errno.h>
 #include <fcntl.h>
 #include <inttypes.h>
-#include <stdio.h>
+#include <stdbool.h>
+#include <stdlib.h>
 #include <string.h>
 #include <sys/file.h>
 #include <sys/stat.h>
@@ -19,7 +20,7 @@
 // Each of the header's three numbers is 16 digits and a space or a newline.
 enum { HEADER_SIZE = sizeof MAGIC - 1 + 3 * 17 };
 
-static const IndexPosition body_start = {HEADER_SIZE, FNV_START};
+IndexPosition index_file_start(void) { return (IndexPosition){HEADER_SIZE, FNV_START}; }
 
 const char *index_strerror(int error) {
   if (error == INDEX_ABSENT) return "the folder has no index";
@@ -84,7 +85,7 @@ static int open_file(int folder, int access, FILE **stream, IndexPosition *end) 
 static int create_file(int folder) {
   int file = openat(folder, DRAFT_NAME, O_WRONLY | O_CREAT | O_TRUNC | O_CLOEXEC, 0666);
   if (file < 0) return errno;
-  int error = write_header(file, body_start);
+  int error = write_header(file, index_file_start());
   close(file);
   if (error) return error;
   return renameat(folder, DRAFT_NAME, folder, FILE_NAME) == 0 ? 0 : errno;
@@ -133,4 +134,40 @@ int index_file_append(const char *path, const char *const *digests, size_t count
   error = append_in_folder(folder, digests, count);
   close(folder);
   return error;
+}
+
+int index_file_open(const char *path, FILE **stream, IndexPosition *end) {
+  int folder;
+  int error = lock_folder(path, LOCK_SH, &folder);
+  if (error) return error;
+  error = open_file(folder, O_RDONLY, stream, end);
+  close(folder);  // The body never changes, so a long read needn't hold up an append.
+  return error;
+}
+
+int index_file_read(FILE *stream, IndexPosition *position, IndexPosition end,
+                    int (*visit)(void *context, const char *digest), void *context) {
+  if (fseeko(stream, position->offset, SEEK_SET) != 0) return errno;
+
+  char *line = NULL;
+  size_t capacity = 0;
+  int error = 0;
+  while (!error && position->offset < end.offset) {
+    ssize_t size = getline(&line, &capacity, stream);
+    if (size < 0) {
+      error = feof(stream) ? INDEX_DAMAGED : errno;
+      break;
+    }
+
+    IndexPosition next = *position;
+    advance(&next, line, size);
+    line[size - 1] = '\0';  // If this wasn't a newline, the checksum won't match.
+    error = visit(context, line);
+    if (!error) *position = next;
+  }
+
+  free(line);
+  if (error) return error;
+  bool is_intact = position->offset == end.offset && position->checksum == end.checksum;
+  return is_intact ? 0 : INDEX_DAMAGED;
 }

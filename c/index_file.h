@@ -13,6 +13,7 @@
 #pragma once
 #include <stddef.h>
 #include <stdint.h>
+#include <stdio.h>
 
 // The index's functions return 0, an errno value, or one of these.
 enum { INDEX_ABSENT = -1, INDEX_DAMAGED = -2 };
@@ -25,6 +26,16 @@ typedef struct {
   uint64_t checksum;
 } IndexPosition;
 
+IndexPosition index_file_start(void);
+
 // Adds the digests durably, and creates the file if there's none. Several processes may append at
 // once. It doesn't read the body, so it's quick on a large index, and it writes a repeat again.
 int index_file_append(const char *folder, const char *const *digests, size_t count);
+
+// Opens the file to read, and finds where its body ends now. The caller closes *stream.
+int index_file_open(const char *folder, FILE **stream, IndexPosition *end);
+
+// Passes each digest from *position up to `end` to `visit`, and moves *position past it. Stops if
+// `visit` returns an error. The digests are known to be intact only once this has returned 0.
+int index_file_read(FILE *stream, IndexPosition *position, IndexPosition end,
+                    int (*visit)(void *context, const char *digest), void *context);

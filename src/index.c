@@ -1,8 +1,11 @@
 // The C side of index.stet.
 // files: c
-// cc: -Ic c/index_file.c
+// cc: -pthread -Ic c/digest_index.c c/digest_set.c c/index_file.c
 #include "stet.h"
 
+#include <stdlib.h>
+
+#include "digest_index.h"
 #include "index_file.h"
 
 // A Digest has no zero byte or newline, so it's safe as a C string and as a line of the file.
@@ -15,4 +18,22 @@ static const char *const *c_strings(TextList digests) {
 static StetOutcome index_add(Text folder, TextList digests, StetOutcome ok(void)) {
   int error = index_file_append(folder.data, c_strings(digests), digests.size);
   return error ? stet_fail("%s", index_strerror(error)) : ok();
+}
+
+static Index *index_Index_open(Text folder) {
+  DigestIndex *index = digest_index_open(folder.data);
+  if (!index) abort();
+  return (Index *)index;
+}
+
+static void index_free_Index(Index *self) { digest_index_close((DigestIndex *)self); }
+
+static void push_answer(void *answers, const char *digest, bool is_stored) {
+  stet_push((AnswerList *)answers, (Answer){.digest = stet_string(digest), .is_stored = is_stored});
+}
+
+static StetOutcome index_Index_look_up(Index *self, TextList digests, StetOutcome ok(AnswerList result)) {
+  AnswerList answers = {0};
+  int error = digest_index_look_up((DigestIndex *)self, c_strings(digests), digests.size, push_answer, &answers);
+  return error ? stet_fail("%s", index_strerror(error)) : ok(answers);
 }

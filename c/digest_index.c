@@ -1,0 +1,74 @@
+#define _DEFAULT_SOURCE
+#include "digest_index.h"
+
+#include <pthread.h>
+#include <stdlib.h>
+#include <string.h>
+
+#include "digest_set.h"
+#include "index_file.h"
+
+struct DigestIndex {
+  char *folder;
+  pthread_mutex_t lock;  // Held for a whole lookup, so that the others wait for a rebuild.
+  DigestSet stored;      // The digests in the file before `loaded`.
+  IndexPosition loaded;
+};
+
+DigestIndex *digest_index_open(const char *folder) {
+  DigestIndex *index = malloc(sizeof *index);
+  if (!index) return NULL;
+  *index = (DigestIndex){.folder = strdup(folder), .loaded = index_file_start()};
+  if (index->folder && pthread_mutex_init(&index->lock, NULL) == 0) return index;
+  free(index->folder);
+  free(index);
+  return NULL;
+}
+
+void digest_index_close(DigestIndex *index) {
+  digest_set_clear(&index->stored);
+  pthread_mutex_destroy(&index->lock);
+  free(index->folder);
+  free(index);
+}
+
+static int remember(void *set, const char *digest) { return digest_set_add(set, digest); }
+
+// After an error, nothing that was read can be trusted, so the index is left empty.
+static int load(DigestIndex *index, FILE *stream, IndexPosition end) {
+  int error = index_file_read(stream, &index->loaded, end, remember, &index->stored);
+  if (error) {
+    digest_set_clear(&index->stored);
+    index->loaded = index_file_start();
+  }
+
+  return error;
+}
+
+// Reads whatever the index doesn't have yet: all of the file at first, and later what was appended.
+static int catch_up(DigestIndex *index) {
+  FILE *stream;
+  IndexPosition end;
+  int error = index_file_open(index->folder, &stream, &end);
+  if (error) return error;
+
+  bool is_resuming = index->loaded.offset != index_file_start().offset;
+  error = load(index, stream, end);
+  // A sound file that has replaced the old one doesn't continue its checksum, so start again.
+  if (error == INDEX_DAMAGED && is_resuming) error = load(index, stream, end);
+  fclose(stream);
+  return error;
+}
+
+int digest_index_look_up(DigestIndex *index, const char *const *digests, size_t count,
+                         DigestIndexReply *reply, void *context) {
+  pthread_mutex_lock(&index->lock);
+  int error = catch_up(index);
+  for (size_t i = 0; !error && i < count; i++) {
+    const char *entry = digest_set_find(&index->stored, digests[i]);
+    reply(context, entry ? entry : digests[i], entry != NULL);
+  }
+
+  pthread_mutex_unlock(&index->lock);
+  return error;
+}
