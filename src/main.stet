@@ -1,22 +1,36 @@
 // layerdiff add --into FOLDER [FILE]
+// layerdiff diff --index FOLDER [QUEUE]
 import cli
 import error
 import grants
 import io
+import system
+import ./diffs
 import ./digests { Digest }
-import ./index { DigestIndex }
+import ./index { DigestIndex, Index }
+import ./lookups
+import ./manifests
 
 // Says what image stacks share with a store of layers.
 type Command =
-  | add(Add)  // record that the store holds some layers
+  | add(AddOptions)    // record that the store holds some layers
+  | diff(DiffOptions)  // compare each stack in a queue with the store
 
-data Add {
+data AddOptions {
   into: cli.File,   // the index's folder, which is created if it's missing
   file: cli.File?,  // digests, one on each line (default: standard input)
 }
 
+data DiffOptions {
+  index: cli.File,   // the index's folder
+  queue: cli.File?,  // manifests in JSON, one on each line (default: standard input)
+}
+
 Command is cli.Cli
-Add is cli.Cli { into as "--into FOLDER", file as "FILE" }
+
+// The folder has a different option in each command, so that only `add` is allowed to write to it.
+AddOptions is cli.Cli { into as "--into FOLDER", file as "FILE" }
+DiffOptions is cli.Cli { index as "--index FOLDER", queue as "QUEUE" }
 
 // Calls `handle` with each line that isn't blank, and its number.
 fn each_line<E>(take input: io.Reader, handle: fn(Int, [u8]) fails E) {
@@ -38,7 +52,7 @@ fn read_digests(file: cli.File?) -> List<Digest> {
   all
 }
 
-fn add(options: Add) {
+fn add(options: AddOptions) {
   added = read_digests(options.file)
   match DigestIndex.add(grants.writable(options.into.path()), added) {
     :ok => io.sync_parent(options.into.path())  // The folder may be new.
@@ -47,11 +61,57 @@ fn add(options: Add) {
   }
 }
 
-fn main() -> u8 {
-  command = cli.read<Command>("layerdiff") catch e { return cli.report(e) }
-  match command {
-    :add(options) => add(options) catch e { return io.report(2, "layerdiff: {e}") }
+fn warn(line_number: Int, problem: Str) {
+  Log.line("layerdiff: line {line_number}: {system.unquoted_line(problem)}")
+}
+
+// Returns whether the stack was compared. Its report is written at once, since the next manifest
+// may be hours away.
+fn diff_stack(index: Index, line_number: Int, line: [u8]) -> Bool {
+  stack = manifests.parse(line) catch e {
+    warn(line_number, "the manifest was refused: {e}")
+    return false
   }
 
-  0
+  diff = lookups.compare(index, stack) catch e {
+    warn(line_number, "the stack is unknown: {e}")
+    io.write_stdout(diffs.unknown_report(stack))
+    return false
+  }
+
+  io.write_stdout(diffs.report(stack.name, diff))
+  true
+}
+
+// Returns whether every stack was compared.
+fn diff_queue(options: DiffOptions) -> Bool {
+  queue = io.reader_or_stdin(options.queue?.path())
+  index = Index.open(grants.readable(options.index.path()))
+
+  // A mistyped folder should stop the run, and not use up the queue.
+  lookups.wait_until_built(index) catch e {
+    fail error.other("{options.index}: {system.unquoted_line(e.reason)}")
+  }
+
+  var is_complete = true
+  each_line(queue, (number, line) => {
+    if not diff_stack(index, number, line) { is_complete = false }
+  })
+
+  is_complete
+}
+
+fn run(command: Command) -> u8 {
+  match command {
+    :add(options) => {
+      add(options)
+      0
+    }
+    :diff(options) => if diff_queue(options) { 0 } else { 1 }
+  }
+}
+
+fn main() -> u8 {
+  command = cli.read<Command>("layerdiff") catch e { return cli.report(e) }
+  run(command) catch e { io.report(2, "layerdiff: {e}") }
 }

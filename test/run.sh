@@ -44,3 +44,27 @@ expect_text err damaged
 
 expect_exit 2 "$PROGRAM" add --into store absent
 expect_text err 'no such file or folder'
+
+printf '{"name":"web","layers":[{"digest":"%s","size":5},{"digest":"%s","size":70}]}\n' \
+  $(digests 3 7) > queue
+printf 'stack web\n  shared %s\n  missing %s 70\n  bytes to copy: 70\n' $(digests 3 7) > expected
+expect_exit 0 "$PROGRAM" diff --index store queue
+diff expected out
+
+# The differ ignores the lines of an append that never finished.
+{ digests 7; printf sha256:00; } >> store/digests
+expect_exit 0 "$PROGRAM" diff --index store < queue
+diff expected out
+
+expect_exit 2 "$PROGRAM" diff --index emptied queue
+expect_text err damaged
+
+expect_exit 2 "$PROGRAM" diff --index absent queue
+test ! -e absent
+
+code=0
+"$PROGRAM" diff --index store queue > /dev/full 2> err || code=$?
+test "$code" = 2
+
+expect_exit 0 "$PROGRAM" --help
+expect_text out usage
