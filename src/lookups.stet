@@ -1,8 +1,14 @@
 // Asks the index about a stack. Anything short of a full answer is a failure, and never "missing".
+import grants
+import reopen
+import tasks
 import ./diffs { Diff }
 import ./digests { Digest }
 import ./index { Answer, Index }
 import ./manifests { Stack }
+
+// A stack that crashes the index every time mustn't hold up the queue forever.
+const max_attempts = 3
 
 pub data Unanswered { reason: Text }
 
@@ -10,12 +16,17 @@ Unanswered is Shown {
   fn text(self) -> Text { @reason }
 }
 
+// After a crash, the next use of the handle opens the index again, and waits for its rebuild. A
+// crash in `open` itself would end the differ, so the long work is left to the lookups.
+pub fn open(folder: grants.Readable) -> Index { reopen.after_crash(() => Index.open(folder)) }
+
 pub fn compare(index: Index, stack: Stack) -> Diff {
-  // A layer is called missing or shared only if the index has just said so, naming that digest.
+  // A layer is called missing or shared only if the index said so in this call, naming its digest.
   claim if succeeds {
-    last Index.look_up returned :ok(answers)
-      and every digest, _ in result.missing { says(answers, digest, is_stored: false) }
-      and every digest in result.shared { says(answers, digest, is_stored: true) }
+    any Index.look_up returned :ok(answers) {
+      (every digest, _ in result.missing { says(answers, digest, is_stored: false) })
+        and every digest in result.shared { says(answers, digest, is_stored: true) }
+    }
   }
 
   // No layer is left out.
@@ -37,6 +48,16 @@ spec fn says(answers: [Answer], digest: Digest, is_stored: Bool) -> Bool {
 pub fn wait_until_built(index: Index) { _ = ask(index, []) }
 
 fn ask(index: Index, digests: [Digest]) -> List<Answer> {
+  for _ in 0..max_attempts {
+    // A crash of the index is a panic here, and so is an answer about the wrong digest. The runtime
+    // logs either.
+    return tasks.isolated(() => ask_once(index, digests)) catch tasks.StopReport(_) { continue }
+  }
+
+  fail Unanswered { reason: "the index crashed or answered wrongly {max_attempts} times in a row" }
+}
+
+fn ask_once(index: Index, digests: [Digest]) -> List<Answer> {
   match index.look_up(digests) {
     :ok(answers) => answers
     :failed(e) => fail Unanswered { reason: e.message }

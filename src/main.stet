@@ -5,6 +5,7 @@ import error
 import grants
 import io
 import system
+import tasks
 import ./diffs
 import ./digests { Digest }
 import ./index { DigestIndex, Index }
@@ -54,7 +55,12 @@ fn read_digests(file: cli.File?) -> List<Digest> {
 
 fn add(options: AddOptions) {
   added = read_digests(options.file)
-  match DigestIndex.add(grants.writable(options.into.path()), added) {
+  folder = grants.writable(options.into.path())
+  outcome = tasks.isolated(() => DigestIndex.add(folder, added)) catch tasks.StopReport(_) {
+    fail error.other("the index crashed, so add these digests again")
+  }
+
+  match outcome {
     :ok => io.sync_parent(options.into.path())  // The folder may be new.
     :failed(e) => fail error.other("{options.into}: {e}")
     :timed_out | :canceled | :malformed => fail NoAnswer {}
@@ -86,7 +92,7 @@ fn diff_stack(index: Index, line_number: Int, line: [u8]) -> Bool {
 // Returns whether every stack was compared.
 fn diff_queue(options: DiffOptions) -> Bool {
   queue = io.reader_or_stdin(options.queue?.path())
-  index = Index.open(grants.readable(options.index.path()))
+  index = lookups.open(grants.readable(options.index.path()))
 
   // A mistyped folder should stop the run, and not use up the queue.
   lookups.wait_until_built(index) catch e {

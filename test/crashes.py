@@ -1,0 +1,115 @@
+#!/usr/bin/env python3
+"""Kills the C index under a running program, at rest and in the middle of its work."""
+import fcntl
+import os
+import signal
+import subprocess
+from contextlib import contextmanager, suppress
+from pathlib import Path
+
+from harness import PROGRAM, Differ, add, index_process, lines, manifest
+from harness import report, unknown_report, wait_for
+
+# The last digest in the file is the one that an unfinished rebuild would call missing.
+COUNT = 1_000_000
+FIRST, LAST, ABSENT = 1, COUNT, COUNT + 1
+STACK = [LAST, ABSENT, FIRST]
+RIGHT_REPORT = report(shared=[LAST, FIRST], missing=[ABSENT])
+
+
+def crash_index(program, when=lambda process: True, by=signal.SIGKILL):
+    process = wait_for(lambda: index_process(program))
+    wait_for(lambda: when(process))
+    os.kill(int(process.name), by)
+    wait_for(lambda: index_process(program) != process)
+
+
+def has_begun_rebuilding(process):
+    bytes_read = int((process / "io").read_text().split()[1])
+    return bytes_read > 1_000_000
+
+
+def is_waiting_for_lock(process):
+    waiters = [line.split() for line in Path("/proc/locks").read_text().splitlines() if "->" in line]
+    return any(process.name in waiter for waiter in waiters)
+
+
+@contextmanager
+def stalled_index():
+    folder = os.open("store", os.O_RDONLY)
+    fcntl.flock(folder, fcntl.LOCK_EX)
+    yield
+    os.close(folder)
+
+
+def test_crashes_between_stacks():
+    differ = Differ("store")
+    for cause in [signal.SIGSEGV, signal.SIGABRT, signal.SIGKILL, signal.SIGKILL]:
+        differ.send(STACK)
+        differ.expect(RIGHT_REPORT)
+        crash_index(differ.process, by=cause)
+    differ.finish(0)
+
+
+def test_crashes_during_rebuilds():
+    differ = Differ("store")
+    differ.send(STACK)
+    crash_index(differ.process, when=has_begun_rebuilding)
+    differ.expect(RIGHT_REPORT)
+
+    crash_index(differ.process)
+    for _ in range(3):
+        differ.send(STACK)
+    crash_index(differ.process, when=has_begun_rebuilding)
+    for _ in range(3):
+        differ.expect(RIGHT_REPORT)
+    differ.finish(0)
+
+
+def test_an_index_that_keeps_crashing_costs_one_stack():
+    differ = Differ("store")
+    differ.send(STACK)
+    differ.expect(RIGHT_REPORT)
+    with stalled_index():
+        differ.send(STACK)
+        for _ in range(3):
+            crash_index(differ.process, when=is_waiting_for_lock)
+        differ.expect(unknown_report(STACK))
+
+    differ.send(STACK)
+    differ.expect(RIGHT_REPORT)
+    differ.finish(1)
+
+
+def test_add_reports_a_crash():
+    Path("more").write_text(lines([ABSENT]))
+    with stalled_index():
+        adder = subprocess.Popen([PROGRAM, "add", "--into", "store", "more"], stderr=subprocess.PIPE)
+        crash_index(adder, when=is_waiting_for_lock)
+        assert b"add these digests again" in adder.communicate()[1]
+        assert adder.returncode == 2
+
+
+def test_a_crash_while_appending_adds_all_or_nothing():
+    add("small", [0])
+    Path("more").write_text(lines(range(FIRST, LAST + 1)))
+    adder = subprocess.Popen([PROGRAM, "add", "--into", "small", "more"])
+    process = wait_for(lambda: index_process(adder))
+    wait_for(lambda: os.path.getsize("small/digests") > 100_000)
+    with suppress(ProcessLookupError):  # It may have finished already.
+        os.kill(int(process.name), signal.SIGKILL)
+    adder.wait()
+
+    command = [PROGRAM, "diff", "--index", "small"]
+    got = subprocess.check_output(command, input=manifest([0, FIRST, LAST]), text=True)
+    everything, nothing = report([0, FIRST, LAST], []), report([0], [FIRST, LAST])
+    # A crash just after the commit leaves everything, though `add` couldn't say so.
+    assert (adder.returncode, got) in [(2, nothing), (2, everything), (0, everything)], got
+
+
+add("store", range(FIRST, LAST + 1))
+test_crashes_between_stacks()
+test_crashes_during_rebuilds()
+test_an_index_that_keeps_crashing_costs_one_stack()
+test_add_reports_a_crash()
+test_a_crash_while_appending_adds_all_or_nothing()

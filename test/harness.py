@@ -1,0 +1,94 @@
+"""Helpers for the scripts, which drive the built program in an empty folder."""
+import json
+import os
+import subprocess
+import time
+from contextlib import suppress
+from pathlib import Path
+
+PROGRAM = os.environ["PROGRAM"]
+
+
+def digest(number):
+    return f"sha256:{number:064x}"
+
+
+def lines(numbers):
+    return "".join(digest(number) + "\n" for number in numbers)
+
+
+def add(folder, numbers):
+    subprocess.run([PROGRAM, "add", "--into", folder], input=lines(numbers), text=True, check=True)
+
+
+def manifest(numbers):
+    """Each layer's size is its number."""
+    layers = [{"digest": digest(number), "size": number} for number in numbers]
+    return json.dumps({"name": "web", "layers": layers}) + "\n"
+
+
+def report(shared, missing):
+    return (
+        "stack web\n"
+        + "".join(f"  shared {digest(number)}\n" for number in shared)
+        + "".join(f"  missing {digest(number)} {number}\n" for number in missing)
+        + f"  bytes to copy: {sum(missing)}\n"
+    )
+
+
+def unknown_report(numbers):
+    layers = "".join(f"  unknown {digest(number)} {number}\n" for number in numbers)
+    return f"stack web\n{layers}  bytes to copy: unknown\n"
+
+
+def wait_for(find):
+    deadline = time.monotonic() + 60
+    while not (found := find()):
+        assert time.monotonic() < deadline, "gave up waiting"
+        time.sleep(0.001)
+    return found
+
+
+def index_process(program):
+    """Finds the /proc folder of the descendant of `program` that runs the C index, or None."""
+    children = {}
+    for folder in Path("/proc").glob("[0-9]*"):
+        with suppress(OSError):  # It may have just ended.
+            parent = (folder / "stat").read_text().rpartition(")")[2].split()[1]
+            children.setdefault(parent, []).append(folder)
+
+    family = children.get(str(program.pid), [])
+    for folder in family:
+        family += children.get(folder.name, [])
+        with suppress(OSError):
+            if b"src.index" in (folder / "cmdline").read_bytes():
+                return folder
+    return None
+
+
+class Differ:
+    """A running differ, whose queue is a pipe."""
+
+    def __init__(self, folder):
+        self.process = subprocess.Popen(
+            [PROGRAM, "diff", "--index", folder],
+            stdin=subprocess.PIPE,
+            stdout=subprocess.PIPE,
+            text=True,
+        )
+
+    def send(self, numbers):
+        self.process.stdin.write(manifest(numbers))
+        self.process.stdin.flush()
+
+    def expect(self, expected):
+        got = ""
+        while "bytes to copy" not in got:
+            line = self.process.stdout.readline()
+            assert line, f"the differ ended after {got!r}"
+            got += line
+        assert got == expected, f"expected {expected!r}, but got {got!r}"
+
+    def finish(self, exit_code):
+        rest, _ = self.process.communicate(timeout=60)
+        assert (rest, self.process.returncode) == ("", exit_code), (rest, self.process.returncode)
