@@ -1,0 +1,77 @@
+#!/usr/bin/env python3
+"""Changes the index's file under a running differ: by appending, replacing and damaging it."""
+import os
+from concurrent.futures import ThreadPoolExecutor
+from pathlib import Path
+
+from harness import Differ, add, report, unknown_report
+
+
+def test_layers_added_by_several_writers_at_once_are_seen():
+    add("busy", [])
+    differ = Differ("busy")
+    batches = [range(start, start + 500) for start in range(1, 20_001, 500)]
+
+    def add_batch(batch):
+        add("busy", batch)
+        return batch
+
+    with ThreadPoolExecutor(8) as writers:
+        for batch in writers.map(add_batch, batches):
+            differ.send([*batch, 0])
+            differ.expect(report(batch, [0]))
+    differ.finish(0)
+
+
+def test_a_replaced_file_is_read_afresh():
+    add("live", [1, 2])
+    differ = Differ("live")
+    everything = [1, 2, 3, 4, 5]
+
+    # The new file is as long as the old one, then longer, then shorter, and then empty.
+    for stored in [[1, 2], [3, 2], [4, 5, 1], [2], []]:
+        add("draft", stored)
+        os.rename("draft/digests", "live/digests")
+        differ.send(everything)
+        differ.expect(report(sorted(stored), [n for n in everything if n not in stored]))
+    differ.finish(0)
+
+
+def test_no_damage_makes_a_stored_layer_missing():
+    add("frail", [1, 2])
+    add("frail", [3])
+    file = Path("frail/digests")
+    sound = file.read_bytes()
+    add("blank", [])
+    blank = Path("blank/digests").read_bytes()
+
+    header, one, two, three = sound.splitlines(keepends=True)
+    damaged = [header + one + three, header + one + one + three, header + two + one + three]
+    for at, byte in enumerate(sound):
+        damaged.append(sound[:at])
+        damaged += [sound[:at] + bytes([new]) + sound[at + 1 :] for new in {0, 10, byte ^ 1} - {byte}]
+
+    differ = Differ("frail")
+    for contents in damaged:
+        # Empty the index first, or it would rightly answer from what it had already read.
+        file.write_bytes(blank)
+        differ.send([])
+        differ.expect(report([], []))
+
+        file.write_bytes(contents)
+        differ.send([1, 2, 3])
+        differ.expect(unknown_report([1, 2, 3]))
+
+    file.unlink()
+    differ.send([1, 2, 3])
+    differ.expect(unknown_report([1, 2, 3]))
+
+    file.write_bytes(sound)
+    differ.send([1, 2, 3, 4])
+    differ.expect(report([1, 2, 3], [4]))
+    differ.finish(1)
+
+
+test_layers_added_by_several_writers_at_once_are_seen()
+test_a_replaced_file_is_read_afresh()
+test_no_damage_makes_a_stored_layer_missing()

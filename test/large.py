@@ -1,0 +1,15 @@
+#!/usr/bin/env python3
+"""Runs a long queue, with one huge manifest in it, against a large index."""
+import subprocess
+
+from harness import PROGRAM, add, manifest, report
+
+LIMIT = 4_000_000
+add("store", range(0, LIMIT, 2))
+
+stacks = [range(start, start + 20) for start in range(0, LIMIT, 200)]
+stacks.insert(100, range(LIMIT - 200_000, LIMIT))
+queue = "".join(manifest([*stack, stack[1]]) for stack in stacks)
+
+got = subprocess.check_output([PROGRAM, "diff", "--index", "store"], input=queue, text=True)
+assert got == "".join(report(shared=stack[::2], missing=stack[1::2]) for stack in stacks)
