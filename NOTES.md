@@ -7,7 +7,7 @@
 - **What if a manifest gives one layer two sizes?** No total would be right, so that manifest is
   refused, and the queue goes on.
 - **Can a layer leave the store?** The spec doesn't say so, and the index only grows. After a
-  cleanup, make a new index and rename its file over the old one.
+  cleanup, make a new index and rename its file over the old one, while no `add` is running.
 
 ## Rules that must always hold
 1. A stored layer is never reported as missing. While the index is being rebuilt, a lookup waits, and
@@ -18,3 +18,15 @@
 5. A layer listed twice in one manifest is counted once.
 6. The bytes to copy equal the sum of the missing layers' sizes.
 7. Once `add` has succeeded, its digests stay in the index, whatever crashes later.
+
+## Other rules
+- Blank lines are skipped, and a manifest's other fields are ignored. `layers` has to be there.
+- A size is a whole number from 0 to 2^63 - 1. The total has no such limit.
+- A stack's name can't be empty or have control characters. Two stacks may have the same name.
+- Shared layers are printed first and then missing ones, each in the manifest's order.
+- A refused manifest prints nothing on standard output. Standard error gives its line number.
+- A lookup waits for a rebuild, or for an `add` that's writing, however long that takes.
+- A damaged file is never repaired or partly used. The differ reads it again for each stack, so it
+  recovers as soon as a sound file is put in its place. Damage to lines that the index has already
+  read goes unnoticed until the next rebuild, and the answers stay right meanwhile.
+- `add` checks only the file's header and length, and a digest that's added twice takes up two lines.
