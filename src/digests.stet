@@ -21,12 +21,7 @@ fn is_algorithm_name(name: [u8]) -> Bool {
   claim result == is_name(name)
 
   var is_inside_word = false
-  for at, byte in name {
-    invariant is_inside_word == (at > 0 and is_word_byte(name[at - 1]))
-    invariant every i in 0..at {
-      is_word_byte(name[i]) or (is_separator(name[i]) and i > 0 and is_word_byte(name[i - 1]))
-    }
-
+  for byte in name {
     match byte {
       'a'..='z' | '0'..='9' => is_inside_word = true
       '+' | '.' | '_' | '-' if is_inside_word => is_inside_word = false
