@@ -1,0 +1,220 @@
+#!/usr/bin/env python3
+"""Builds the C index by itself, fails each of its calls in turn, and cuts the power before each."""
+import ctypes
+import errno
+import itertools
+import os
+import re
+import subprocess
+import sys
+import tempfile
+import traceback
+from contextlib import contextmanager
+from functools import cache
+from pathlib import Path
+
+from harness import digest
+
+SECTOR = 512
+INDEX_ABSENT = -1
+LAYERS = range(1, 31)
+
+Hook = ctypes.CFUNCTYPE(ctypes.c_int, ctypes.c_char_p, ctypes.c_int)
+Reply = ctypes.CFUNCTYPE(None, ctypes.c_void_p, ctypes.c_char_p, ctypes.c_bool)
+
+
+def stop_after(failure):
+    """ctypes would otherwise carry on after an exception in a callback."""
+    traceback.print_exception(failure.exc_value)
+    os._exit(1)
+
+
+sys.unraisablehook = stop_after
+
+
+def build_library():
+    project = Path(__file__).resolve().parent.parent
+    shim = project / "test/faults.c"
+    wrapped = re.findall(r"^WRAP\([^,]+, (\w+)", shim.read_text(), re.MULTILINE)
+    options = ["-shared", "-fPIC", "-pthread", *(f"-Wl,--wrap={name}" for name in wrapped)]
+    subprocess.run(["cc", *options, "-o", "index.so", shim, *project.glob("c/*.c")], check=True)
+    library = ctypes.CDLL("./index.so")
+    library.digest_index_open.restype = ctypes.c_void_p
+    return library
+
+
+C = build_library()
+
+
+def c_digests(numbers):
+    texts = [digest(number).encode() for number in numbers]
+    return (ctypes.c_char_p * len(texts))(*texts), ctypes.c_size_t(len(texts))
+
+
+def append(folder, numbers):
+    return C.index_file_append(bytes(folder), *c_digests(numbers))
+
+
+@contextmanager
+def open_index(folder):
+    index = ctypes.c_void_p(C.digest_index_open(bytes(folder)))
+    yield index
+    C.digest_index_close(index)
+
+
+def look_up(index):
+    """Returns the set of LAYERS that the index has, or its error."""
+    answers = []
+    reply = Reply(lambda _context, _digest, is_stored: answers.append(is_stored))
+    error = C.digest_index_look_up(index, *c_digests(LAYERS), reply, None)
+    assert len(answers) == (0 if error else len(LAYERS))
+    return error or frozenset(itertools.compress(LAYERS, answers))
+
+
+def new_folder():
+    return Path(tempfile.mkdtemp(dir="."))
+
+
+@cache
+def rebuilt_from(contents):
+    folder = new_folder()
+    if contents is not None:
+        (folder / "digests").write_bytes(contents)
+    with open_index(folder) as index:
+        return look_up(index)
+
+
+def mixtures(old, new):
+    """All that a file could hold if it had `old` when it was last synced, and has `new` now."""
+    size = max(len(old), len(new))
+    padded = [contents.ljust(size, b"\0") for contents in (old, new)]
+    sectors = [{contents[at : at + SECTOR] for contents in padded} for at in range(0, size, SECTOR)]
+    for choice in itertools.product(*sectors):
+        yield from (b"".join(choice)[: len(contents)] for contents in (old, new))
+
+
+class Disk:
+    """Follows a new folder. A power cut keeps what was synced, and any sectors of the rest."""
+
+    def __init__(self):
+        self.folder = new_folder()
+        self.synced_contents = {}  # By inode.
+        self.synced_inode = None  # The file that was named "digests" when the folder was synced.
+
+    def inode(self):
+        file = self.folder / "digests"
+        return file.stat().st_ino if file.exists() else None
+
+    def contents(self):
+        return {file.stat().st_ino: file.read_bytes() for file in self.folder.iterdir()}
+
+    def sync(self, descriptor):
+        inode = os.fstat(descriptor).st_ino
+        if inode == self.folder.stat().st_ino:
+            self.synced_inode = self.inode()
+        else:
+            self.synced_contents[inode] = self.contents()[inode]
+
+    def after_power_cut(self):
+        """All that the index's file could hold after a cut now. None means that it's not there."""
+        possible = set()
+        for inode in {self.inode(), self.synced_inode}:
+            if inode is None:
+                possible.add(None)
+            else:
+                possible.update(mixtures(self.synced_contents.get(inode, b""), self.contents()[inode]))
+        return possible
+
+
+class Run:
+    """Does some work on a disk, and fails the call whose number is `failing`."""
+
+    def __init__(self, disk, work, failing=None):
+        self.calls = []
+        cuts = set()
+
+        def before_call(name, descriptor):
+            cuts.update(disk.after_power_cut())
+            self.calls.append(name.decode())
+            if len(self.calls) - 1 == failing:
+                return errno.EIO
+            if name == b"fsync":
+                disk.sync(descriptor)
+            return 0
+
+        hook = Hook(before_call)
+        slot = ctypes.c_void_p.in_dll(C, "before_call")
+        slot.value = ctypes.cast(hook, ctypes.c_void_p).value
+        self.result = work()
+        slot.value = None
+
+        # What a rebuild could find, after a power cut during the work or just after it.
+        self.during = {rebuilt_from(contents) for contents in cuts}
+        self.after = {rebuilt_from(contents) for contents in disk.after_power_cut()}
+        self.was_failed = failing is not None and failing < len(self.calls)
+
+
+def add_on(disk, numbers, failing=None):
+    return Run(disk, lambda: append(disk.folder, numbers), failing)
+
+
+def test_an_add_is_all_or_nothing_and_lasts_once_it_has_succeeded():
+    first, second, third = frozenset(range(1, 9)), frozenset(range(9, 25)), frozenset([25])
+    for failing in itertools.count():
+        disk = Disk()
+        assert add_on(disk, first).result == 0
+
+        run = add_on(disk, second, failing)
+        assert run.during | run.after <= {first, first | second}, (run.calls, run.during, run.after)
+        assert (run.result != 0) == run.was_failed, run.calls
+        if not run.was_failed:
+            assert run.after == {first | second}, run.after
+            assert "fsync" in run.calls and "pwrite" in run.calls
+            return
+
+        # Whatever the failure has left, the next add builds on it safely.
+        run = add_on(disk, third)
+        assert run.result == 0 and run.after in [{first | third}, {first | second | third}], run.after
+        assert run.during <= {first, first | second} | run.after, run.during
+
+
+def test_a_new_index_lasts_once_an_add_has_succeeded():
+    first, second = frozenset(range(1, 17)), frozenset([17])
+    for failing in itertools.count():
+        disk = Disk()
+        run = add_on(disk, first, failing)
+        assert run.during | run.after <= {INDEX_ABSENT, frozenset(), first}, (run.calls, run.during)
+        assert (run.result != 0) == run.was_failed, run.calls
+        if not run.was_failed:
+            assert run.after == {first}, run.after
+            return
+
+        run = add_on(disk, second)
+        assert run.result == 0 and run.after in [{second}, {first | second}], run.after
+
+
+def test_a_rebuild_that_runs_out_of_memory_or_cannot_read_gives_no_answers():
+    early, late = frozenset(range(1, 11)), frozenset(range(11, 30))
+    for is_catching_up in [False, True]:
+        for failing in itertools.count():
+            disk = Disk()
+            assert add_on(disk, early).result == 0
+            with open_index(disk.folder) as index:
+                if is_catching_up:
+                    assert look_up(index) == early
+                assert add_on(disk, late).result == 0
+
+                run = Run(disk, lambda: look_up(index), failing)
+                assert look_up(index) == early | late
+
+            if not run.was_failed:
+                assert run.result == early | late
+                assert {"calloc", "realloc", "getline"} <= set(run.calls)
+                break
+            is_memory = run.calls[failing] in ["calloc", "realloc"]
+            assert run.result == (errno.ENOMEM if is_memory else errno.EIO), (run.calls, run.result)
+
+
+test_an_add_is_all_or_nothing_and_lasts_once_it_has_succeeded()
+test_a_new_index_lasts_once_an_add_has_succeeded()
+test_a_rebuild_that_runs_out_of_memory_or_cannot_read_gives_no_answers()
