@@ -7,7 +7,9 @@
 - **What if a manifest gives one layer two sizes?** No total would be right, so that manifest is
   refused, and the queue goes on.
 - **Can a layer leave the store?** The spec doesn't say so, and the index only grows. After a
-  cleanup, make a new index and rename its file over the old one, while no `add` is running.
+  cleanup, `create` an index in another folder and rename its file over the old one, while no `add` is running.
+- **May `add` start an index?** It used to, and now only `create` does, so a script's first `add` has
+  to change. `add` can't tell a new store from one whose index was lost, which would break rule 1.
 
 ## Rules that must always hold
 1. A stored layer is never reported as missing. While the index is being rebuilt, a lookup waits, and
@@ -17,7 +19,7 @@
 4. A digest is accepted only as its algorithm name, a colon and exactly 64 lowercase hex characters.
 5. A layer listed twice in one manifest is counted once.
 6. The bytes to copy equal the sum of the missing layers' sizes.
-7. Once `add` has succeeded, its digests stay in the index, whatever crashes later.
+7. Once `create` or `add` has succeeded, its digests stay in the index, whatever crashes later.
 
 ## Other rules
 - Blank lines are skipped, and a manifest's other fields are ignored. `layers` has to be there.
@@ -25,7 +27,7 @@
 - A stack's name can't be empty or have control characters. Two stacks may have the same name.
 - Shared layers are printed first and then missing ones, each in the manifest's order.
 - A refused manifest prints nothing on standard output. Standard error gives its line number.
-- A lookup waits for a rebuild, or for an `add` that's writing, however long that takes.
+- A lookup waits for a rebuild, for `create`, or for an `add` that's writing, however long that takes.
 - A damaged file is never repaired or partly used. The differ reads it again for each stack, so it
   recovers as soon as a sound file is put in its place. Damage to lines that the index has already
   read goes unnoticed until the next rebuild, and the answers stay right meanwhile.

@@ -25,6 +25,7 @@ IndexPosition index_file_start(void) { return (IndexPosition){HEADER_SIZE, FNV_S
 const char *index_strerror(int error) {
   if (error == INDEX_ABSENT) return "the folder has no index";
   if (error == INDEX_DAMAGED) return "the index's file is damaged";
+  if (error == INDEX_EXISTS) return "the folder already has an index";
   return strerror(error);
 }
 
@@ -81,47 +82,89 @@ static int open_file(int folder, int access, FILE **stream, IndexPosition *end) 
   return error;
 }
 
-// The file gets its name only once it has a header, so an empty one always means damage.
-static int create_file(int folder) {
-  int file = openat(folder, DRAFT_NAME, O_WRONLY | O_CREAT | O_TRUNC | O_CLOEXEC, 0666);
-  if (file < 0) return errno;
-  int error = write_header(file, index_file_start());
-  close(file);
-  if (error) return error;
-  return renameat(folder, DRAFT_NAME, folder, FILE_NAME) == 0 ? 0 : errno;
-}
-
 static void advance(IndexPosition *position, const char *bytes, size_t size) {
   position->offset += size;
   position->checksum = fnv_add(position->checksum, bytes, size);
 }
 
-static int append_lines(FILE *stream, IndexPosition end, const char *const *digests, size_t count) {
-  // Drop whatever an append that crashed has left.
-  int file = fileno(stream);
-  if (ftruncate(file, end.offset) != 0 || fseeko(stream, end.offset, SEEK_SET) != 0) return errno;
-
+static int write_lines(FILE *stream, IndexPosition *end, const char *const *digests, size_t count) {
   for (size_t i = 0; i < count; i++) {
     if (fputs(digests[i], stream) == EOF || fputc('\n', stream) == EOF) return errno;
-    advance(&end, digests[i], strlen(digests[i]));
-    advance(&end, "\n", 1);
+    advance(end, digests[i], strlen(digests[i]));
+    advance(end, "\n", 1);
   }
 
-  if (fflush(stream) != 0 || fsync(file) != 0) return errno;
-  return write_header(file, end);
+  return 0;
+}
+
+// Makes the lines up to `end` part of the body.
+static int commit(FILE *stream, IndexPosition end) {
+  if (fflush(stream) != 0 || fsync(fileno(stream)) != 0) return errno;
+  return write_header(fileno(stream), end);
+}
+
+struct IndexDraft {
+  int folder;  // Locked for as long as the draft lasts.
+  FILE *stream;
+  IndexPosition end;
+};
+
+static int open_draft(int folder, FILE **stream) {
+  struct stat status;
+  if (fstatat(folder, FILE_NAME, &status, AT_SYMLINK_NOFOLLOW) == 0) return INDEX_EXISTS;
+  if (errno != ENOENT) return errno;
+
+  int file = openat(folder, DRAFT_NAME, O_WRONLY | O_CREAT | O_TRUNC | O_CLOEXEC, 0666);
+  if (file < 0) return errno;
+  if (lseek(file, HEADER_SIZE, SEEK_SET) >= 0 && (*stream = fdopen(file, "w"))) return 0;
+  int error = errno;
+  close(file);
+  return error;
+}
+
+int index_draft_begin(const char *path, IndexDraft **draft) {
+  IndexDraft begun = {.end = index_file_start()};
+  if (!(*draft = malloc(sizeof **draft))) return ENOMEM;
+  int error = lock_folder(path, LOCK_EX, &begun.folder);
+  if (!error && (error = open_draft(begun.folder, &begun.stream))) close(begun.folder);
+  if (error) free(*draft);
+  else **draft = begun;
+  return error;
+}
+
+int index_draft_write(IndexDraft *draft, const char *const *digests, size_t count) {
+  return write_lines(draft->stream, &draft->end, digests, count);
+}
+
+int index_draft_publish(IndexDraft *draft) {
+  int error = commit(draft->stream, draft->end);
+  if (error) return error;
+  if (renameat(draft->folder, DRAFT_NAME, draft->folder, FILE_NAME) != 0) return errno;
+  return fsync(draft->folder) == 0 ? 0 : errno;
+}
+
+void index_draft_close(IndexDraft *draft) {
+  fclose(draft->stream);
+  unlinkat(draft->folder, DRAFT_NAME, 0);  // It's gone already if it was published.
+  close(draft->folder);
+  free(draft);
+}
+
+static int append_lines(FILE *stream, IndexPosition end, const char *const *digests, size_t count) {
+  // Drop whatever an append that crashed has left.
+  if (ftruncate(fileno(stream), end.offset) != 0) return errno;
+  if (fseeko(stream, end.offset, SEEK_SET) != 0) return errno;
+  int error = write_lines(stream, &end, digests, count);
+  return error ? error : commit(stream, end);
 }
 
 static int append_in_folder(int folder, const char *const *digests, size_t count) {
   FILE *stream;
   IndexPosition end;
   int error = open_file(folder, O_RDWR, &stream, &end);
-  if (error == INDEX_ABSENT) {
-    error = create_file(folder);
-    if (!error) error = open_file(folder, O_RDWR, &stream, &end);
-  }
   if (error) return error;
 
-  // Every append syncs the file's name, since the one that created it may have crashed first.
+  // Every append syncs the file's name, since whatever put it there may not have.
   error = fsync(folder) == 0 ? append_lines(stream, end, digests, count) : errno;
   fclose(stream);
   return error;

@@ -16,7 +16,7 @@
 #include <stdio.h>
 
 // The index's functions return 0, an errno value, or one of these.
-enum { INDEX_ABSENT = -1, INDEX_DAMAGED = -2 };
+enum { INDEX_ABSENT = -1, INDEX_DAMAGED = -2, INDEX_EXISTS = -3 };
 
 const char *index_strerror(int error);
 
@@ -28,8 +28,24 @@ typedef struct {
 
 IndexPosition index_file_start(void);
 
-// Adds the digests durably, and creates the file if there's none. Several processes may append at
-// once. It doesn't read the body, so it's quick on a large index, and it writes a repeat again.
+// A new file, which gets its name only once it has all of its digests. Appends and lookups wait
+// until it's closed. After an error from any call on it, all that's left to do is to close it.
+typedef struct IndexDraft IndexDraft;
+
+// Fails if the folder has an index's file, even a damaged one.
+int index_draft_begin(const char *folder, IndexDraft **draft);
+
+int index_draft_write(IndexDraft *draft, const char *const *digests, size_t count);
+
+// Makes the draft the folder's index, durably.
+int index_draft_publish(IndexDraft *draft);
+
+// Frees the draft, and removes its file unless it was published.
+void index_draft_close(IndexDraft *draft);
+
+// Adds the digests durably. It never creates the file, since a new one would lack whatever a lost
+// one had. Several processes may append at once. It doesn't read the body, so it's quick on a large
+// index, and it writes a repeat again.
 int index_file_append(const char *folder, const char *const *digests, size_t count);
 
 // Opens the file to read, and finds where its body ends now. The caller closes *stream.

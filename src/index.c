@@ -15,9 +15,30 @@ static const char *const *c_strings(TextList digests) {
   return strings;
 }
 
-static StetOutcome index_add(Text folder, TextList digests, StetOutcome ok(void)) {
-  int error = index_file_append(folder.data, c_strings(digests), digests.size);
+static StetOutcome outcome_of(int error, StetOutcome ok(void)) {
   return error ? stet_fail("%s", index_strerror(error)) : ok();
+}
+
+static StetOutcome index_Draft_begin(Text folder, StetOutcome ok(Draft *result)) {
+  IndexDraft *draft;
+  int error = index_draft_begin(folder.data, &draft);
+  return error ? stet_fail("%s", index_strerror(error)) : ok((Draft *)draft);
+}
+
+static void index_free_Draft(Draft *self) { index_draft_close((IndexDraft *)self); }
+
+static StetOutcome index_Draft_write(Draft *self, TextList digests, StetOutcome ok(void)) {
+  return outcome_of(index_draft_write((IndexDraft *)self, c_strings(digests), digests.size), ok);
+}
+
+static StetOutcome index_Draft_publish(Draft *self, StetOutcome ok(void)) {
+  int error = index_draft_publish((IndexDraft *)self);
+  index_free_Draft(self);
+  return outcome_of(error, ok);
+}
+
+static StetOutcome index_add(Text folder, TextList digests, StetOutcome ok(void)) {
+  return outcome_of(index_file_append(folder.data, c_strings(digests), digests.size), ok);
 }
 
 static Index *index_Index_open(Text folder) {

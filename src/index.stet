@@ -7,8 +7,19 @@ pub data Answer { digest: Digest, is_stored: Bool }
 
 pub foreign type Index
 
+// An index that's still being written. If it's dropped, it leaves nothing behind.
+pub foreign type Draft
+
 pub port DigestIndex {
-  // Adds all of the digests or none, and creates the index if the folder has none.
+  // Fails if the folder has an index. Additions and lookups wait for as long as the draft lasts.
+  Draft.begin(folder: grants.Writable) within forever -> ok(Draft) | failed(glue.LibraryError)
+
+  Draft.write(edit self, digests: [Digest]) within forever -> ok | failed(glue.LibraryError)
+
+  // Makes the draft the folder's index, all at once.
+  Draft.publish(take self) keeps within forever -> ok | failed(glue.LibraryError)
+
+  // Adds all of the digests or none. Fails if the folder has no index.
   add(folder: grants.Writable, digests: [Digest]) keeps within forever
     -> ok | failed(glue.LibraryError)
 

@@ -2,6 +2,8 @@
 import tasks
 import ./samples { digest }
 
+fn create_store() { samples.create_index(grants.writable("store"), []) }
+
 fn store(digests: [Digest]) {
   expect DigestIndex.add(grants.writable("store"), digests) is :ok
 }
@@ -19,12 +21,14 @@ test "a folder with no index gives an error, and not a list of missing layers" {
 }
 
 test "the algorithm is part of a digest" {
+  create_store()
   store([digest(1)])
   other: Digest = digest(1).replace("sha256", "blake3")
   expect which_are_stored(open_store(), [digest(1), other]) == [true, false]
 }
 
 test "nothing is lost as the table grows" {
+  create_store()
   numbers = List.filled_by(20_000, number => number)
   store(numbers.filter(number => number % 2 == 0).map(number => digest(number)))
   expect which_are_stored(open_store(), numbers.map(number => digest(number)))
@@ -35,7 +39,7 @@ type Few = Int where 0 <= it < 40
 type Step = add(List<Few>) | look_up(List<Few>) | rebuild
 
 test "the index agrees with a set, through additions and rebuilds" (steps: List<Step>) {
-  store([])
+  create_store()
   var model = Set<Int>(), index = open_store()
   for step in steps {
     match step {
@@ -53,6 +57,7 @@ test "the index agrees with a set, through additions and rebuilds" (steps: List<
 }
 
 test "tasks that share an index each find what they've added" {
+  create_store()
   store(List.filled_by(4900, number => digest(100 + number)))
   index = open_store()
   found = tasks.map(List.filled_by(8, number => number), number => {

@@ -1,13 +1,12 @@
 // These tests set the index's next answers. test/crashes.py crashes the real one.
 import glue
 import sim
-import ./index { DigestIndex }
 import ./manifests
 import ./samples { digest, manifest }
 
 // Compares a stack with the real index, which has the first of its two layers.
 fn compare_sample() -> Diff {
-  expect DigestIndex.add(grants.writable("store"), [digest(1)]) is :ok
+  samples.create_index(grants.writable("store"), [digest(1)])
   compare(open(grants.readable("store")), manifests.parse(manifest("web", [(1, 10), (2, 20)])))
 }
 

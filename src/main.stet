@@ -1,3 +1,4 @@
+// layerdiff create --into FOLDER [FILE]
 // layerdiff add --into FOLDER [FILE]
 // layerdiff diff --index FOLDER [QUEUE]
 import cli
@@ -8,17 +9,21 @@ import system
 import tasks
 import ./diffs
 import ./digests { Digest }
-import ./index { DigestIndex, Index }
+import ./index { DigestIndex, Draft, Index }
 import ./lookups
 import ./manifests
 
+// How many digests `create` holds in memory.
+const batch_size = 4096
+
 // Says what image stacks share with a store of layers.
 type Command =
-  | add(AddOptions)    // record that the store holds some layers
-  | diff(DiffOptions)  // compare each stack in a queue with the store
+  | create(WriteOptions)  // make an index, from a list of all the layers that the store holds
+  | add(WriteOptions)     // record that the store holds some layers
+  | diff(DiffOptions)     // compare each stack in a queue with the store
 
-data AddOptions {
-  into: cli.File,   // the index's folder, which is created if it's missing
+data WriteOptions {
+  into: cli.File,   // the index's folder
   file: cli.File?,  // digests, one on each line (default: standard input)
 }
 
@@ -29,8 +34,8 @@ data DiffOptions {
 
 Command is cli.Cli
 
-// The folder has a different option in each command, so that only `add` is allowed to write to it.
-AddOptions is cli.Cli { into as "--into FOLDER", file as "FILE" }
+// `diff` names the folder by another option, so that it isn't allowed to write to it.
+WriteOptions is cli.Cli { into as "--into FOLDER", file as "FILE" }
 DiffOptions is cli.Cli { index as "--index FOLDER", queue as "QUEUE" }
 
 // Calls `handle` with each line that isn't blank, and its number.
@@ -42,19 +47,60 @@ fn each_line<E>(take input: io.Reader, handle: fn(Int, [u8]) fails E) {
   })
 }
 
-fn read_digests(file: cli.File?) -> List<Digest> {
-  var all = List<Digest>()
+fn each_digest<E>(file: cli.File?, handle: fn(Digest) fails E) {
   each_line(io.reader_or_stdin(file?.path()), (number, line) => {
     digest = Digest.of(line.utf8_lossy())
       else fail error.other("line {number} isn't a digest, so nothing was added")
-    all.push(digest)
+    handle(digest)
   })
-
-  all
 }
 
-fn add(options: AddOptions) {
-  added = read_digests(options.file)
+fn index_error(folder: cli.File, reason: Str) -> error.Error {
+  error.other("{folder}: {system.unquoted_line(reason)}")
+}
+
+fn write_batch(edit draft: Draft, batch: [Digest], options: WriteOptions) {
+  match draft.write(batch) {
+    :ok => {}
+    :failed(e) => fail index_error(options.into, e.message)
+    :timed_out | :canceled | :malformed => fail NoAnswer {}
+  }
+}
+
+// No differ sees the index until it has the whole list, since it would call the rest missing.
+fn write_index(options: WriteOptions) {
+  var draft = match Draft.begin(grants.writable(options.into.path())) {
+    :ok(begun) => begun
+    :failed(e) => fail index_error(options.into, e.message)
+    :timed_out | :canceled | :malformed => fail NoAnswer {}
+  }
+
+  var batch = List<Digest>()
+  each_digest(options.file, digest => {
+    batch.push(digest)
+    if batch.size == batch_size {
+      write_batch(edit draft, batch, options)
+      batch.clear()
+    }
+  })
+
+  write_batch(edit draft, batch, options)
+  match draft.publish() {
+    :ok => io.sync_parent(options.into.path())  // The folder may be new.
+    :failed(e) => fail index_error(options.into, e.message)
+    :timed_out | :canceled | :malformed => fail NoAnswer {}
+  }
+}
+
+fn create(options: WriteOptions) {
+  tasks.isolated(() => write_index(options)) catch tasks.StopReport(_) {
+    fail error.other("the index crashed, so create it again")
+  }
+}
+
+fn add(options: WriteOptions) {
+  var added = List<Digest>()
+  each_digest(options.file, digest => added.push(digest))
   folder = grants.writable(options.into.path())
   outcome = tasks.isolated(() => DigestIndex.add(folder, added)) catch tasks.StopReport(_) {
     fail error.other("the index crashed, so add these digests again")
@@ -62,7 +108,7 @@ fn add(options: AddOptions) {
 
   match outcome {
     :ok => io.sync_parent(options.into.path())  // The folder may be new.
-    :failed(e) => fail error.other("{options.into}: {e}")
+    :failed(e) => fail index_error(options.into, e.message)
     :timed_out | :canceled | :malformed => fail NoAnswer {}
   }
 }
@@ -95,9 +141,7 @@ fn diff_queue(options: DiffOptions) -> Bool {
   index = lookups.open(grants.readable(options.index.path()))
 
   // A mistyped folder should stop the run, and not use up the queue.
-  lookups.wait_until_built(index) catch e {
-    fail error.other("{options.index}: {system.unquoted_line(e.reason)}")
-  }
+  lookups.wait_until_built(index) catch e { fail index_error(options.index, e.reason) }
 
   var is_complete = true
   each_line(queue, (number, line) => {
@@ -109,6 +153,10 @@ fn diff_queue(options: DiffOptions) -> Bool {
 
 fn run(command: Command) -> u8 {
   match command {
+    :create(options) => {
+      create(options)
+      0
+    }
     :add(options) => {
       add(options)
       0

@@ -4,16 +4,19 @@ import ./samples { digest, manifest }
 
 fn with_tool(scene: fn()) { scenarios.run(main, autostart: false, scene) }
 
-test "add takes a digest on each line, and skips blank lines" with scenarios {
+test "create and add take a digest on each line, and skip blank lines" with scenarios {
   with_tool(() => {
-    expect run_command("add --into store", input: "{digest(1)}\r\n\n{digest(2)}")
-      == CommandResult {}
+    for command in ["create", "add"] {
+      expect run_command("{command} --into store", input: "{digest(1)}\r\n\n{digest(2)}")
+        == CommandResult {}
+    }
   })
 }
 
-test "add refuses a line that isn't exactly a digest" with scenarios {
+test "create and add refuse a line that isn't exactly a digest" with scenarios {
+  command = each("create", "add")
   with_tool(() => {
-    expect run_command("add --into store", input: "{digest(1)}\n\n {digest(2)}\n")
+    expect run_command("{command} --into store", input: "{digest(1)}\n\n {digest(2)}\n")
       == CommandResult {
         exit_code: 2,
         stderr: "layerdiff: line 3 isn't a digest, so nothing was added\n",
@@ -21,9 +24,33 @@ test "add refuses a line that isn't exactly a digest" with scenarios {
   })
 }
 
+test "add doesn't start an index, and create doesn't replace one" with scenarios {
+  with_tool(() => {
+    expect run_command("add --into store", input: digest(1))
+      == CommandResult { exit_code: 2, stderr: "layerdiff: store: the folder has no index\n" }
+    store([1])
+    expect run_command("create --into store", input: digest(2)) == CommandResult {
+      exit_code: 2,
+      stderr: "layerdiff: store: the folder already has an index\n",
+    }
+
+    expect diff([manifest("web", [(1, 5), (2, 7)])]).stdout
+      == "stack web\n  shared {digest(1)}\n  missing {digest(2)} 7\n  bytes to copy: 7\n"
+  })
+}
+
+test "create loses no digest at the edge of a batch" with scenarios {
+  numbers = List.filled_by(batch_size + each(-1, 0, 1), number => Size(number))
+  with_tool(() => {
+    store(numbers)
+    expect diff([manifest("web", numbers.map(number => (number, 1)))]).stdout
+      .ends_with("  bytes to copy: 0\n")
+  })
+}
+
 fn store(numbers: [Size]) {
   input = numbers.map(digest).join("\n")
-  expect run_command("add --into store", input: input) == CommandResult {}
+  expect run_command("create --into store", input: input) == CommandResult {}
 }
 
 fn diff(queue: [Text]) -> CommandResult {

@@ -1,5 +1,7 @@
-// Digests and manifests that several modules' tests use.
+// Digests, manifests and indexes that several modules' tests use.
+import grants
 import ./digests { Digest }
+import ./index { Draft }
 
 pub fn digest(number: Size) -> Digest { "sha256:{number.hex(64)}" }
 
@@ -7,4 +9,11 @@ pub fn digest(number: Size) -> Digest { "sha256:{number.hex(64)}" }
 pub fn manifest(name: Str, layers: [(Size, Int)]) -> Text {
   items = layers.map(((number, size)) => "\{\"digest\":\"{digest(number)}\",\"size\":{size}}")
   "\{\"name\":\"{name}\",\"layers\":[{items.join(",")}]}"
+}
+
+pub fn create_index(folder: grants.Writable, digests: [Digest]) {
+  :ok(begun) = Draft.begin(folder) else panic("the draft couldn't be begun")
+  var draft = begun
+  expect draft.write(digests) is :ok
+  expect draft.publish() is :ok
 }

@@ -7,7 +7,7 @@ import subprocess
 from contextlib import contextmanager, suppress
 from pathlib import Path
 
-from harness import PROGRAM, Differ, add, index_process, lines, manifest
+from harness import PROGRAM, Differ, create, index_process, lines, manifest
 from harness import report, unknown_report, wait_for
 
 # The last digest in the file is the one that an unfinished rebuild would call missing.
@@ -91,7 +91,7 @@ def test_add_reports_a_crash():
 
 
 def test_a_crash_while_appending_adds_all_or_nothing():
-    add("small", [0])
+    create("small", [0])
     Path("more").write_text(lines(range(FIRST, LAST + 1)))
     adder = subprocess.Popen([PROGRAM, "add", "--into", "small", "more"])
     process = wait_for(lambda: index_process(adder))
@@ -107,7 +107,7 @@ def test_a_crash_while_appending_adds_all_or_nothing():
     assert (adder.returncode, got) in [(2, nothing), (2, everything), (0, everything)], got
 
 
-add("store", range(FIRST, LAST + 1))
+create("store", range(FIRST, LAST + 1))
 test_crashes_between_stacks()
 test_crashes_during_rebuilds()
 test_an_index_that_keeps_crashing_costs_one_stack()

@@ -51,6 +51,15 @@ def c_digests(numbers):
     return (ctypes.c_char_p * len(texts))(*texts), ctypes.c_size_t(len(texts))
 
 
+def create(folder, numbers):
+    draft = ctypes.c_void_p()
+    error = C.index_draft_begin(bytes(folder), ctypes.byref(draft))
+    if not error:
+        error = C.index_draft_write(draft, *c_digests(numbers)) or C.index_draft_publish(draft)
+        C.index_draft_close(draft)
+    return error
+
+
 def append(folder, numbers):
     return C.index_file_append(bytes(folder), *c_digests(numbers))
 
@@ -154,6 +163,10 @@ class Run:
         self.was_failed = failing is not None and failing < len(self.calls)
 
 
+def create_on(disk, numbers, failing=None):
+    return Run(disk, lambda: create(disk.folder, numbers), failing)
+
+
 def add_on(disk, numbers, failing=None):
     return Run(disk, lambda: append(disk.folder, numbers), failing)
 
@@ -162,7 +175,7 @@ def test_an_add_is_all_or_nothing_and_lasts_once_it_has_succeeded():
     first, second, third = frozenset(range(1, 9)), frozenset(range(9, 25)), frozenset([25])
     for failing in itertools.count():
         disk = Disk()
-        assert add_on(disk, first).result == 0
+        assert create_on(disk, first).result == 0
 
         run = add_on(disk, second, failing)
         assert run.during | run.after <= {first, first | second}, (run.calls, run.during, run.after)
@@ -178,19 +191,20 @@ def test_an_add_is_all_or_nothing_and_lasts_once_it_has_succeeded():
         assert run.during <= {first, first | second} | run.after, run.during
 
 
-def test_a_new_index_lasts_once_an_add_has_succeeded():
+def test_a_new_index_is_whole_or_absent_and_lasts_once_it_was_created():
     first, second = frozenset(range(1, 17)), frozenset([17])
     for failing in itertools.count():
         disk = Disk()
-        run = add_on(disk, first, failing)
-        assert run.during | run.after <= {INDEX_ABSENT, frozenset(), first}, (run.calls, run.during)
+        run = create_on(disk, first, failing)
+        assert run.during | run.after <= {INDEX_ABSENT, first}, (run.calls, run.during)
         assert (run.result != 0) == run.was_failed, run.calls
         if not run.was_failed:
             assert run.after == {first}, run.after
             return
 
+        # It may have failed with the file in place, but its name not yet synced.
         run = add_on(disk, second)
-        assert run.result == 0 and run.after in [{second}, {first | second}], run.after
+        assert (run.result, run.after) in [(INDEX_ABSENT, {INDEX_ABSENT}), (0, {first | second})]
 
 
 def test_a_rebuild_that_runs_out_of_memory_or_cannot_read_gives_no_answers():
@@ -198,7 +212,7 @@ def test_a_rebuild_that_runs_out_of_memory_or_cannot_read_gives_no_answers():
     for is_catching_up in [False, True]:
         for failing in itertools.count():
             disk = Disk()
-            assert add_on(disk, early).result == 0
+            assert create_on(disk, early).result == 0
             with open_index(disk.folder) as index:
                 if is_catching_up:
                     assert look_up(index) == early
@@ -216,5 +230,5 @@ def test_a_rebuild_that_runs_out_of_memory_or_cannot_read_gives_no_answers():
 
 
 test_an_add_is_all_or_nothing_and_lasts_once_it_has_succeeded()
-test_a_new_index_lasts_once_an_add_has_succeeded()
+test_a_new_index_is_whole_or_absent_and_lasts_once_it_was_created()
 test_a_rebuild_that_runs_out_of_memory_or_cannot_read_gives_no_answers()

@@ -17,8 +17,20 @@ def lines(numbers):
     return "".join(digest(number) + "\n" for number in numbers)
 
 
+def create(folder, numbers):
+    subprocess.run([PROGRAM, "create", "--into", folder], input=lines(numbers), text=True, check=True)
+
+
 def add(folder, numbers):
     subprocess.run([PROGRAM, "add", "--into", folder], input=lines(numbers), text=True, check=True)
+
+
+def refusal(command, folder, numbers):
+    """Runs `create` or `add`, which has to fail, and returns what it said."""
+    arguments = [PROGRAM, command, "--into", folder]
+    done = subprocess.run(arguments, input=lines(numbers), text=True, capture_output=True)
+    assert done.returncode == 2, done
+    return done.stderr
 
 
 def manifest(numbers):

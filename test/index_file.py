@@ -1,14 +1,15 @@
 #!/usr/bin/env python3
 """Changes the index's file under a running differ: by appending, replacing and damaging it."""
 import os
+import shutil
 from concurrent.futures import ThreadPoolExecutor
 from pathlib import Path
 
-from harness import Differ, add, report, unknown_report
+from harness import Differ, add, create, refusal, report, unknown_report
 
 
 def test_layers_added_by_several_writers_at_once_are_seen():
-    add("busy", [])
+    create("busy", [])
     differ = Differ("busy")
     batches = [range(start, start + 500) for start in range(1, 20_001, 500)]
 
@@ -24,13 +25,13 @@ def test_layers_added_by_several_writers_at_once_are_seen():
 
 
 def test_a_replaced_file_is_read_afresh():
-    add("live", [1, 2])
+    create("live", [1, 2])
     differ = Differ("live")
     everything = [1, 2, 3, 4, 5]
 
     # The new file is as long as the old one, then longer, then shorter, and then empty.
     for stored in [[1, 2], [3, 2], [4, 5, 1], [2], []]:
-        add("draft", stored)
+        create("draft", stored)
         os.rename("draft/digests", "live/digests")
         differ.send(everything)
         differ.expect(report(sorted(stored), [n for n in everything if n not in stored]))
@@ -38,11 +39,11 @@ def test_a_replaced_file_is_read_afresh():
 
 
 def test_no_damage_makes_a_stored_layer_missing():
-    add("frail", [1, 2])
+    create("frail", [1, 2])
     add("frail", [3])
     file = Path("frail/digests")
     sound = file.read_bytes()
-    add("blank", [])
+    create("blank", [])
     blank = Path("blank/digests").read_bytes()
 
     header, one, two, three = sound.splitlines(keepends=True)
@@ -72,6 +73,21 @@ def test_no_damage_makes_a_stored_layer_missing():
     differ.finish(1)
 
 
+def test_add_does_not_hide_that_the_index_was_lost():
+    for folder, lose in [("a", lambda: os.remove("a/digests")), ("b", lambda: shutil.rmtree("b"))]:
+        create(folder, [1])
+        differ = Differ(folder)
+        differ.send([1])
+        differ.expect(report([1], []))
+
+        lose()
+        assert "the folder has no index" in refusal("add", folder, [2])
+        differ.send([1])
+        differ.expect(unknown_report([1]))
+        differ.finish(1)
+
+
+test_add_does_not_hide_that_the_index_was_lost()
 test_layers_added_by_several_writers_at_once_are_seen()
 test_a_replaced_file_is_read_afresh()
 test_no_damage_makes_a_stored_layer_missing()

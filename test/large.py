@@ -2,10 +2,11 @@
 """Runs a long queue, with one huge manifest in it, against a large index."""
 import subprocess
 
-from harness import PROGRAM, add, manifest, report
+from harness import PROGRAM, add, create, manifest, report
 
 LIMIT = 4_000_000
-add("store", range(0, LIMIT, 2))
+create("store", range(0, LIMIT, 4))
+add("store", range(2, LIMIT, 4))
 
 stacks = [range(start, start + 20) for start in range(0, LIMIT, 200)]
 stacks.insert(100, range(LIMIT - 200_000, LIMIT))

@@ -22,13 +22,15 @@ digests() { printf 'sha256:%064x\n' "$@"; }
 
 # The file's format mustn't drift, since a later release has to read it.
 digests 1 2 > first
-expect_exit 0 "$PROGRAM" add --into store first
+expect_exit 0 "$PROGRAM" create --into store first
 { echo 'layer-index 1 00000000000000d1 05bf2c43d2506052 b3d32bf0b6d5d1a2'; digests 1 2; } | diff - store/digests
 
 # One bad line keeps the whole list out.
 { digests 3; echo sha256:abc; } > bad
 expect_exit 2 "$PROGRAM" add --into store bad
 tail -n +2 store/digests | diff first -
+expect_exit 2 "$PROGRAM" create --into unmade bad
+test -z "$(ls unmade)"
 
 # What an append that crashed has left is dropped by the next.
 { digests 7 8; printf sha256:00; } >> store/digests
@@ -41,6 +43,8 @@ mkdir emptied
 : > emptied/digests
 expect_exit 2 "$PROGRAM" add --into emptied first
 expect_text err damaged
+expect_exit 2 "$PROGRAM" create --into emptied first
+expect_text err 'already has an index'
 
 expect_exit 2 "$PROGRAM" add --into store absent
 expect_text err 'no such file or folder'
