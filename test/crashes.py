@@ -90,6 +90,56 @@ def test_add_reports_a_crash():
         assert adder.returncode == 2
 
 
+def begin_reload(folder):
+    """Returns a differ whose index has been lost, and a `create` that has some of the list."""
+    create(folder, [FIRST, LAST])
+    differ = Differ(folder)
+    differ.send(STACK)
+    differ.expect(RIGHT_REPORT)
+    os.remove(f"{folder}/digests")
+
+    creator = subprocess.Popen([PROGRAM, "create", "--into", folder], stdin=subprocess.PIPE, text=True)
+    creator.stdin.write(lines(range(FIRST, 10_000)))
+    creator.stdin.flush()
+    wait_for(lambda: any(file.stat().st_size > 100_000 for file in Path(folder).iterdir()))
+    return differ, creator
+
+
+def test_a_differ_and_an_add_wait_for_the_whole_of_a_reload():
+    differ, creator = begin_reload("reloaded")
+    differ.send(STACK)
+    Path("late").write_text(lines([0]))
+    adder = subprocess.Popen([PROGRAM, "add", "--into", "reloaded", "late"])
+    for program in [differ.process, adder]:
+        wait_for(lambda: (process := index_process(program)) and is_waiting_for_lock(process))
+
+    creator.communicate(lines([LAST]))
+    assert (creator.returncode, adder.wait()) == (0, 0)
+    differ.expect(RIGHT_REPORT)
+    differ.send([0])
+    differ.expect(report([0], []))
+    differ.finish(0)
+
+
+def test_a_reload_that_is_cut_off_leaves_no_index():
+    for folder, cut_off, exit_code in [
+        ("index-killed", crash_index, 2),
+        ("create-killed", subprocess.Popen.kill, -signal.SIGKILL),
+    ]:
+        differ, creator = begin_reload(folder)
+        differ.send(STACK)
+        cut_off(creator)
+        creator.communicate()
+        assert creator.returncode == exit_code
+        differ.expect(unknown_report(STACK))
+
+        # What it left behind doesn't get into the next one.
+        create(folder, [FIRST, LAST])
+        differ.send([*STACK, 2])
+        differ.expect(report([LAST, FIRST], [ABSENT, 2]))
+        differ.finish(1)
+
+
 def test_a_crash_while_appending_adds_all_or_nothing():
     create("small", [0])
     Path("more").write_text(lines(range(FIRST, LAST + 1)))
@@ -112,4 +162,6 @@ test_crashes_between_stacks()
 test_crashes_during_rebuilds()
 test_an_index_that_keeps_crashing_costs_one_stack()
 test_add_reports_a_crash()
+test_a_differ_and_an_add_wait_for_the_whole_of_a_reload()
+test_a_reload_that_is_cut_off_leaves_no_index()
 test_a_crash_while_appending_adds_all_or_nothing()
