@@ -31,4 +31,5 @@
 - A damaged file is never repaired or partly used. The differ reads it again for each stack, so it
   recovers as soon as a sound file is put in its place. Damage to lines that the index has already
   read goes unnoticed until the next rebuild, and the answers stay right meanwhile.
-- `add` checks only the file's header and length, and a digest that's added twice takes up two lines.
+- `add` reads the whole file first, and refuses a damaged one, even if a running differ still answers.
+- A digest that's added twice takes up two lines.

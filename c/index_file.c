@@ -158,24 +158,50 @@ static int append_lines(FILE *stream, IndexPosition end, const char *const *dige
   return error ? error : commit(stream, end);
 }
 
-static int append_in_folder(int folder, const char *const *digests, size_t count) {
+static int ignore(void *context, const char *digest) {
+  (void)context, (void)digest;
+  return 0;
+}
+
+static bool is_same_file(FILE *one, FILE *other) {
+  struct stat a, b;
+  if (fstat(fileno(one), &a) != 0 || fstat(fileno(other), &b) != 0) return false;
+  return a.st_dev == b.st_dev && a.st_ino == b.st_ino;
+}
+
+// `checked` is the file that had the name a moment ago, which is known to be sound up to `sound`.
+static int append_in_folder(int folder, FILE *checked, IndexPosition sound,
+                            const char *const *digests, size_t count) {
   FILE *stream;
   IndexPosition end;
   int error = open_file(folder, O_RDWR, &stream, &end);
   if (error) return error;
 
+  if (!is_same_file(stream, checked)) sound = index_file_start();
+  error = index_file_read(stream, &sound, end, ignore, NULL);
   // Every append syncs the file's name, since whatever put it there may not have.
-  error = fsync(folder) == 0 ? append_lines(stream, end, digests, count) : errno;
+  if (!error && fsync(folder) != 0) error = errno;
+  if (!error) error = append_lines(stream, end, digests, count);
   fclose(stream);
   return error;
 }
 
 int index_file_append(const char *path, const char *const *digests, size_t count) {
-  int folder;
-  int error = lock_folder(path, LOCK_EX, &folder);
+  FILE *checked;
+  IndexPosition sound = index_file_start(), end;
+  int error = index_file_open(path, &checked, &end);
   if (error) return error;
-  error = append_in_folder(folder, digests, count);
-  close(folder);
+
+  // Most of the body is checked before taking the lock, so that lookups needn't wait for that.
+  int folder;
+  error = index_file_read(checked, &sound, end, ignore, NULL);
+  if (!error) error = lock_folder(path, LOCK_EX, &folder);
+  if (!error) {
+    error = append_in_folder(folder, checked, sound, digests, count);
+    close(folder);
+  }
+
+  fclose(checked);
   return error;
 }
 

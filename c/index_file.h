@@ -44,8 +44,8 @@ int index_draft_publish(IndexDraft *draft);
 void index_draft_close(IndexDraft *draft);
 
 // Adds the digests durably. It never creates the file, since a new one would lack whatever a lost
-// one had. Several processes may append at once. It doesn't read the body, so it's quick on a large
-// index, and it writes a repeat again.
+// one had. It checks the whole body first, since no rebuild could read what's added to a damaged
+// one. Several processes may append at once, and a repeat is written again.
 int index_file_append(const char *folder, const char *const *digests, size_t count);
 
 // Opens the file to read, and finds where its body ends now. The caller closes *stream.

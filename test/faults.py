@@ -13,10 +13,10 @@ from contextlib import contextmanager
 from functools import cache
 from pathlib import Path
 
-from harness import digest
+from harness import add, digest
 
 SECTOR = 512
-INDEX_ABSENT = -1
+INDEX_ABSENT, INDEX_DAMAGED = -1, -2
 LAYERS = range(1, 31)
 
 Hook = ctypes.CFUNCTYPE(ctypes.c_int, ctypes.c_char_p, ctypes.c_int)
@@ -44,6 +44,15 @@ def build_library():
 
 
 C = build_library()
+
+
+@contextmanager
+def watching(before_call):
+    hook = Hook(before_call)
+    slot = ctypes.c_void_p.in_dll(C, "before_call")
+    slot.value = ctypes.cast(hook, ctypes.c_void_p).value
+    yield
+    slot.value = None
 
 
 def c_digests(numbers):
@@ -151,11 +160,8 @@ class Run:
                 disk.sync(descriptor)
             return 0
 
-        hook = Hook(before_call)
-        slot = ctypes.c_void_p.in_dll(C, "before_call")
-        slot.value = ctypes.cast(hook, ctypes.c_void_p).value
-        self.result = work()
-        slot.value = None
+        with watching(before_call):
+            self.result = work()
 
         # What a rebuild could find, after a power cut during the work or just after it.
         self.during = {rebuilt_from(contents) for contents in cuts}
@@ -207,6 +213,43 @@ def test_a_new_index_is_whole_or_absent_and_lasts_once_it_was_created():
         assert (run.result, run.after) in [(INDEX_ABSENT, {INDEX_ABSENT}), (0, {first | second})]
 
 
+def test_add_notices_what_changes_while_it_checks_the_file():
+    def damage(file, number):
+        return file.read_bytes().replace(digest(number).encode(), digest(0).encode())
+
+    def add_more(file):
+        add(file.parent, [3])
+
+    def add_more_and_damage_it(file):
+        add_more(file)
+        file.write_bytes(damage(file, 3))
+
+    def replace_by_a_damaged_copy(file):
+        Path("copy").write_bytes(damage(file, 1))
+        os.rename("copy", file)
+
+    for change, expected in [
+        (add_more, 0),
+        (add_more_and_damage_it, INDEX_DAMAGED),
+        (replace_by_a_damaged_copy, INDEX_DAMAGED),
+        (os.remove, INDEX_ABSENT),
+    ]:
+        folder = new_folder()
+        assert create(folder, [1, 2]) == 0
+        pending = [change]
+
+        # This would wait forever if the check held the folder's lock.
+        def change_at_first_read(name, _descriptor):
+            if name == b"getline" and pending:
+                pending.pop()(folder / "digests")
+            return 0
+
+        with watching(change_at_first_read):
+            assert append(folder, [4]) == expected, change
+        with open_index(folder) as index:
+            assert look_up(index) == (expected or {1, 2, 3, 4}), change
+
+
 def test_a_rebuild_that_runs_out_of_memory_or_cannot_read_gives_no_answers():
     early, late = frozenset(range(1, 11)), frozenset(range(11, 30))
     for is_catching_up in [False, True]:
@@ -231,4 +274,5 @@ def test_a_rebuild_that_runs_out_of_memory_or_cannot_read_gives_no_answers():
 
 test_an_add_is_all_or_nothing_and_lasts_once_it_has_succeeded()
 test_a_new_index_is_whole_or_absent_and_lasts_once_it_was_created()
+test_add_notices_what_changes_while_it_checks_the_file()
 test_a_rebuild_that_runs_out_of_memory_or_cannot_read_gives_no_answers()

@@ -38,6 +38,24 @@ def test_a_replaced_file_is_read_afresh():
     differ.finish(0)
 
 
+def damaged_copies(sound):
+    header, one, two, three = sound.splitlines(keepends=True)
+    damaged = [header + one + three, header + one + one + three, header + two + one + three]
+    for at, byte in enumerate(sound):
+        damaged.append(sound[:at])
+        damaged += [sound[:at] + bytes([new]) + sound[at + 1 :] for new in {0, 10, byte ^ 1} - {byte}]
+    return damaged
+
+
+def test_add_refuses_a_file_with_any_damage():
+    create("worn", [1, 2, 3])
+    file = Path("worn/digests")
+    for contents in damaged_copies(file.read_bytes()):
+        file.write_bytes(contents)
+        assert "damaged" in refusal("add", "worn", [4])
+        assert file.read_bytes() == contents
+
+
 def test_no_damage_makes_a_stored_layer_missing():
     create("frail", [1, 2])
     add("frail", [3])
@@ -46,14 +64,8 @@ def test_no_damage_makes_a_stored_layer_missing():
     create("blank", [])
     blank = Path("blank/digests").read_bytes()
 
-    header, one, two, three = sound.splitlines(keepends=True)
-    damaged = [header + one + three, header + one + one + three, header + two + one + three]
-    for at, byte in enumerate(sound):
-        damaged.append(sound[:at])
-        damaged += [sound[:at] + bytes([new]) + sound[at + 1 :] for new in {0, 10, byte ^ 1} - {byte}]
-
     differ = Differ("frail")
-    for contents in damaged:
+    for contents in damaged_copies(sound):
         # Empty the index first, or it would rightly answer from what it had already read.
         file.write_bytes(blank)
         differ.send([])
@@ -90,4 +102,5 @@ def test_add_does_not_hide_that_the_index_was_lost():
 test_add_does_not_hide_that_the_index_was_lost()
 test_layers_added_by_several_writers_at_once_are_seen()
 test_a_replaced_file_is_read_afresh()
+test_add_refuses_a_file_with_any_damage()
 test_no_damage_makes_a_stored_layer_missing()
