@@ -1,6 +1,10 @@
 # Notes
 
 ## Open questions about the spec
+- **Does rule 2 have to cover the program's own loading?** It isn't met for about the first 2 ms.
+  Stet's runtime loads the index before main runs, and ends the program if it dies then, or while its
+  handle is made. Nothing has been read from the queue, so running it again is safe. To do that
+  unaided would take a second program, which starts this one.
 - **Which algorithm names count?** The spec lists none, so any name of the form that OCI gives is
   accepted: lowercase letters and digits, in parts joined by one of `+._-`. The name is part of the
   digest, so `sha256:X` and `blake3:X` are two layers. If only `sha256` was meant, narrow `is_digest`.

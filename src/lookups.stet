@@ -10,10 +10,16 @@ import ./manifests { Stack }
 // A stack that crashes the index every time mustn't hold up the queue forever.
 const max_attempts = 3
 
-pub data Unanswered { reason: Text }
+pub type Unanswered = index_error(Text) | kept_crashing | no_answer
 
 Unanswered is Shown {
-  fn text(self) -> Text { @reason }
+  fn text(self) -> Text {
+    match self {
+      :index_error(message) => message
+      :kept_crashing => "the index crashed or answered wrongly {max_attempts} times in a row"
+      :no_answer => "the index gave no answer"
+    }
+  }
 }
 
 // After a crash, the next use of the handle opens the index again, and waits for its rebuild. A
@@ -45,7 +51,15 @@ spec fn says(answers: [Answer], digest: Digest, is_stored: Bool) -> Bool {
   any answer in answers { answer.digest == digest and answer.is_stored == is_stored }
 }
 
-pub fn wait_until_built(index: Index) { _ = ask(index, []) }
+// Waits for the index to be built, and returns its error if it says that it can't be. Crashes
+// aren't an error, since the next stack may fare better.
+pub fn build_error(index: Index) -> Text? {
+  _ = ask(index, []) catch e {
+    return if e is :index_error(message) { message } else { none }
+  }
+
+  none
+}
 
 fn ask(index: Index, digests: [Digest]) -> List<Answer> {
   for _ in 0..max_attempts {
@@ -54,13 +68,13 @@ fn ask(index: Index, digests: [Digest]) -> List<Answer> {
     return tasks.isolated(() => ask_once(index, digests)) catch tasks.StopReport(_) { continue }
   }
 
-  fail Unanswered { reason: "the index crashed or answered wrongly {max_attempts} times in a row" }
+  fail Unanswered.kept_crashing
 }
 
 fn ask_once(index: Index, digests: [Digest]) -> List<Answer> {
   match index.look_up(digests) {
     :ok(answers) => answers
-    :failed(e) => fail Unanswered { reason: e.message }
-    :timed_out | :canceled | :malformed => fail Unanswered { reason: "the index gave no answer" }
+    :failed(e) => fail Unanswered.index_error(e.message)
+    :timed_out | :canceled | :malformed => fail Unanswered.no_answer
   }
 }

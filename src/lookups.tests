@@ -39,7 +39,7 @@ test "the third attempt still counts" {
 test "after three bad attempts the stack is unknown" {
   sim.allow_panics(3)
   for _ in 0..3 { answer_next([]) }
-  expect compare_sample() fails Unanswered { .. }
+  expect compare_sample() fails Unanswered.kept_crashing
 }
 
 test "an error or a lost answer leaves the stack unknown" {
@@ -47,5 +47,5 @@ test "an error or a lost answer leaves the stack unknown" {
     each(:failed(glue.LibraryError { message: "no memory" }), :timed_out, :canceled, :malformed)
   )
 
-  expect compare_sample() fails Unanswered { .. }
+  expect compare_sample() fails Unanswered
 }

@@ -141,7 +141,7 @@ fn diff_queue(options: DiffOptions) -> Bool {
   index = lookups.open(grants.readable(options.index.path()))
 
   // A mistyped folder should stop the run, and not use up the queue.
-  lookups.wait_until_built(index) catch e { fail index_error(options.index, e.reason) }
+  if lookups.build_error(index) is some(reason) { fail index_error(options.index, reason) }
 
   var is_complete = true
   each_line(queue, (number, line) => {

@@ -4,6 +4,7 @@ import fcntl
 import os
 import signal
 import subprocess
+import time
 from contextlib import contextmanager, suppress
 from pathlib import Path
 
@@ -22,6 +23,22 @@ def crash_index(program, when=lambda process: True, by=signal.SIGKILL):
     wait_for(lambda: when(process))
     os.kill(int(process.name), by)
     wait_for(lambda: index_process(program) != process)
+
+
+def children(pid):
+    return Path(f"/proc/{pid}/task/{pid}/children").read_text().split()
+
+
+def crash_next_index(program, dead, microseconds):
+    """Kills the next process after `dead` this long into its life, sooner than `crash_index` can."""
+    give_up = time.monotonic() + 60
+    while not (born := {pid for child in children(program.pid) for pid in children(child)} - dead):
+        assert time.monotonic() < give_up, "gave up waiting"
+
+    moment = time.perf_counter() + microseconds / 1e6
+    while time.perf_counter() < moment:
+        pass
+    os.kill(int(born.pop()), signal.SIGKILL)
 
 
 def has_begun_rebuilding(process):
@@ -79,6 +96,52 @@ def test_an_index_that_keeps_crashing_costs_one_stack():
     differ.send(STACK)
     differ.expect(RIGHT_REPORT)
     differ.finish(1)
+
+
+def test_crashes_during_the_first_build_do_not_end_the_run():
+    with stalled_index():
+        differ = Differ("store")
+        for _ in range(3):
+            crash_index(differ.process, when=is_waiting_for_lock)
+
+    differ.send(STACK)
+    differ.expect(RIGHT_REPORT)
+    differ.finish(0)
+
+
+def test_a_kill_as_the_program_loads_takes_nothing_from_the_queue():
+    """The runtime ends the program if the index dies while it's being loaded (2) or opened (101)."""
+    create("tiny", [FIRST, LAST])
+    command = [PROGRAM, "diff", "--index", "tiny"]
+    for microseconds in range(0, 3000, 30):
+        queue, feed = os.pipe()
+        differ = subprocess.Popen(command, stdin=queue, stdout=subprocess.PIPE, text=True)
+        crash_next_index(differ, set(), microseconds)
+        os.write(feed, manifest(STACK).encode())
+        os.close(feed)
+
+        got = differ.communicate()[0]
+        if differ.returncode != 0:
+            assert (differ.returncode, got) in [(2, ""), (101, "")], (differ.returncode, got)
+            got = subprocess.check_output(command, stdin=queue, text=True)
+        assert got == RIGHT_REPORT, got
+        os.close(queue)
+
+
+def test_a_kill_while_the_index_restarts_costs_nothing():
+    create("restarted", [FIRST, LAST])
+    differ = Differ("restarted")
+    differ.send(STACK)
+    differ.expect(RIGHT_REPORT)
+    for microseconds in range(0, 3000, 30):
+        dead = index_process(differ.process).name
+        crash_index(differ.process)
+        differ.send(STACK)
+        crash_next_index(differ.process, {dead}, microseconds)
+        differ.expect(RIGHT_REPORT)
+        differ.send(STACK)
+        differ.expect(RIGHT_REPORT)
+    differ.finish(0)
 
 
 def test_add_reports_a_crash():
@@ -161,6 +224,9 @@ create("store", range(FIRST, LAST + 1))
 test_crashes_between_stacks()
 test_crashes_during_rebuilds()
 test_an_index_that_keeps_crashing_costs_one_stack()
+test_crashes_during_the_first_build_do_not_end_the_run()
+test_a_kill_as_the_program_loads_takes_nothing_from_the_queue()
+test_a_kill_while_the_index_restarts_costs_nothing()
 test_add_reports_a_crash()
 test_a_differ_and_an_add_wait_for_the_whole_of_a_reload()
 test_a_reload_that_is_cut_off_leaves_no_index()
