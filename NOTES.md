@@ -35,5 +35,8 @@
 - A damaged file is never repaired or partly used. The differ reads it again for each stack, so it
   recovers as soon as a sound file is put in its place. Damage to lines that the index has already
   read goes unnoticed until the next rebuild, and the answers stay right meanwhile.
+- If another folder is renamed into the index's place, the index restarts, which is logged and
+  counted as one crash. If a symbolic link to the folder is moved, stacks are unknown until the
+  differ is started again or the link is moved back, since the sandbox follows it only at the start.
 - `add` reads the whole file first, and refuses a damaged one, even if a running differ still answers.
 - A digest that's added twice takes up two lines.

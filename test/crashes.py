@@ -144,6 +144,23 @@ def test_a_kill_while_the_index_restarts_costs_nothing():
     differ.finish(0)
 
 
+def test_a_crash_while_the_folder_is_away_costs_only_those_stacks():
+    create("moved", [FIRST, LAST])
+    differ = Differ("moved")
+    differ.send(STACK)
+    differ.expect(RIGHT_REPORT)
+
+    os.rename("moved", "away")
+    crash_index(differ.process)
+    differ.send(STACK)
+    differ.expect(unknown_report(STACK))
+
+    os.rename("away", "moved")
+    differ.send(STACK)
+    differ.expect(RIGHT_REPORT)
+    differ.finish(1)
+
+
 def test_add_reports_a_crash():
     Path("more").write_text(lines([ABSENT]))
     with stalled_index():
@@ -227,6 +244,7 @@ test_an_index_that_keeps_crashing_costs_one_stack()
 test_crashes_during_the_first_build_do_not_end_the_run()
 test_a_kill_as_the_program_loads_takes_nothing_from_the_queue()
 test_a_kill_while_the_index_restarts_costs_nothing()
+test_a_crash_while_the_folder_is_away_costs_only_those_stacks()
 test_add_reports_a_crash()
 test_a_differ_and_an_add_wait_for_the_whole_of_a_reload()
 test_a_reload_that_is_cut_off_leaves_no_index()

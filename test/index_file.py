@@ -38,6 +38,38 @@ def test_a_replaced_file_is_read_afresh():
     differ.finish(0)
 
 
+def test_a_folder_that_is_renamed_into_place_is_read_afresh():
+    create("swapped", [1])
+    differ = Differ("swapped")
+    differ.send([1, 2])
+    differ.expect(report([1], [2]))
+    for number in range(2, 7):
+        create("next", [number])
+        os.rename("swapped", f"retired-{number}")
+        os.rename("next", "swapped")
+        differ.send([number - 1, number])
+        differ.expect(report([number], [number - 1]))
+    differ.finish(0)
+
+
+def test_a_moved_link_never_gives_the_old_folders_answers():
+    create("v1", [1])
+    create("v2", [1, 2])
+    os.symlink("v1", "current")
+    differ = Differ("current")
+    for target, expected in [
+        ("v1", report([1], [2])),
+        ("v2", unknown_report([1, 2])),
+        ("v1", report([1], [2])),
+    ]:
+        os.symlink(target, "link")
+        os.rename("link", "current")
+        for _ in range(2):
+            differ.send([1, 2])
+            differ.expect(expected)
+    differ.finish(1)
+
+
 def damaged_copies(sound):
     header, one, two, three = sound.splitlines(keepends=True)
     damaged = [header + one + three, header + one + one + three, header + two + one + three]
@@ -96,11 +128,17 @@ def test_add_does_not_hide_that_the_index_was_lost():
         assert "the folder has no index" in refusal("add", folder, [2])
         differ.send([1])
         differ.expect(unknown_report([1]))
+
+        create(folder, [1, 2])
+        differ.send([1, 2])
+        differ.expect(report([1, 2], []))
         differ.finish(1)
 
 
 test_add_does_not_hide_that_the_index_was_lost()
 test_layers_added_by_several_writers_at_once_are_seen()
 test_a_replaced_file_is_read_afresh()
+test_a_folder_that_is_renamed_into_place_is_read_afresh()
+test_a_moved_link_never_gives_the_old_folders_answers()
 test_add_refuses_a_file_with_any_damage()
 test_no_damage_makes_a_stored_layer_missing()
