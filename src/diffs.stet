@@ -35,6 +35,12 @@ pub fn Diff.of(stack: Stack, stored: Set<Digest>) -> Diff {
 }
 
 pub fn report(name: Str, diff: Diff) -> Text {
+  claim result.bytes
+    == "stack {name}\n".bytes
+      + diff.shared.keys().flat_map(digest => "  shared {digest}\n".bytes)
+      + sized_lines("missing", diff.missing)
+      + "  bytes to copy: {diff.bytes_to_copy}\n".bytes
+
   var text = "stack {name}\n"
   for digest in diff.shared { text.add("  shared {digest}\n") }
   for digest, size in diff.missing { text.add("  missing {digest} {size}\n") }
@@ -44,7 +50,16 @@ pub fn report(name: Str, diff: Diff) -> Text {
 // The report for a stack that the index couldn't answer for. It has no number for a total, which a
 // script might take for the truth.
 pub fn unknown_report(stack: Stack) -> Text {
+  claim result.bytes
+    == "stack {stack.name}\n".bytes
+      + sized_lines("unknown", stack.sizes)
+      + "  bytes to copy: unknown\n".bytes
+
   var text = "stack {stack.name}\n"
   for digest, size in stack.sizes { text.add("  unknown {digest} {size}\n") }
   text + "  bytes to copy: unknown\n"
+}
+
+spec fn sized_lines(word: Str, sizes: Map<Digest, ByteCount>) -> [u8] {
+  sizes.entry_list().flat_map(layer => "  {word} {layer.key} {layer.value}\n".bytes)
 }

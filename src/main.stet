@@ -120,6 +120,31 @@ fn warn(line_number: Int, problem: Str) {
 // Returns whether the stack was compared. Its report is written at once, since the next manifest
 // may be hours away.
 fn diff_stack(index: Index, line_number: Int, line: [u8]) -> Bool {
+  // The line is read once, and it's that stack that's compared.
+  claim manifests.parse.calls.size == 1 and manifests.parse(line) called
+  claim lookups.compare.calls.size <= 1
+  claim before lookups.compare(_, stack) {
+    any manifests.parse returned parsed { identical(parsed, stack) }
+  }
+
+  // It gets one refusal, one report of its comparison, or one report that it's unknown.
+  claim if succeeds {
+    (manifests.parse failed _ and warn(line_number) called and io.printed() == [])
+      or (any lookups.compare(_, stack) returned diff {
+        io.printed() == diffs.report(stack.name, diff).bytes
+      })
+      or (any lookups.compare(_, stack) failed _ {
+        io.printed() == diffs.unknown_report(stack).bytes
+      })
+  }
+
+  claim if succeeds { result == (lookups.compare returned _) }
+  claim if succeeds {
+    warn.calls.size == if result { 0 } else { 1 }
+  }
+
+  claim fails == (io.write_stdout failed _)
+
   stack = manifests.parse(line) catch e {
     warn(line_number, "the manifest was refused: {e}")
     return false
