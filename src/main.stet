@@ -38,17 +38,12 @@ Command is cli.Cli
 WriteOptions is cli.Cli { into as "--into FOLDER", file as "FILE" }
 DiffOptions is cli.Cli { index as "--index FOLDER", queue as "QUEUE" }
 
-// Calls `handle` with each line that isn't blank, and its number.
-fn each_line<E>(take input: io.Reader, handle: fn(Int, [u8]) fails E) {
-  var number = 0
-  input.each_line(line => {
-    number += 1
-    if not line.trim().is_empty() { handle(number, line) }
-  })
-}
-
+// Calls `handle` with the digest on each line that isn't blank.
 fn each_digest<E>(file: cli.File?, handle: fn(Digest) fails E) {
-  each_line(io.reader_or_stdin(file?.path()), (number, line) => {
+  var number = 0
+  io.reader_or_stdin(file?.path()).each_line(line => {
+    number += 1
+    if line.trim().is_empty() { return }
     digest = Digest.of(line.utf8_lossy())
       else fail error.other("line {number} isn't a digest, so nothing was added")
     handle(digest)
@@ -161,19 +156,50 @@ fn diff_stack(index: Index, line_number: Int, line: [u8]) -> Bool {
 }
 
 // Returns whether every stack was compared.
+fn diff_lines(index: Index, take queue: io.Reader) -> Bool {
+  // Each manifest is dealt with once, before the next line is read, and nothing else is printed.
+  claim before diff_stack(_, _, line) {
+    last io.Reader.read_line returned some(latest) and latest == line
+  }
+
+  claim before io.Reader.read_line { diff_stack.calls.size == manifests_read() }
+  claim if succeeds { diff_stack.calls.size == manifests_read() }
+  claim never uses Stdout except [diff_stack]
+
+  // Only a failure to read or write stops it before the end of the queue.
+  claim if succeeds { last io.Reader.read_line returned none }
+  claim fails == (io.Reader.read_line failed _ or diff_stack failed _)
+
+  claim if succeeds { result == not diff_stack returned false }
+
+  var is_complete = true, number = 0
+  while queue.read_line() is some(line) {
+    number += 1
+    if not line.trim().is_empty() and not diff_stack(index, number, line) { is_complete = false }
+  }
+
+  is_complete
+}
+
+// How many lines that aren't blank have been read so far.
+spec fn manifests_read() -> Int {
+  io.Reader.read_line.calls.count(
+    call => call.result is some(some(line)) and not line.trim().is_empty()
+  )
+}
+
+// Returns whether every stack was compared.
 fn diff_queue(options: DiffOptions) -> Bool {
+  // It starts on the queue unless that can't be opened, or the index itself reports an error.
+  claim diff_lines called or io.reader_or_stdin failed _ or Index.look_up returned :failed(_)
+
   queue = io.reader_or_stdin(options.queue?.path())
   index = lookups.open(grants.readable(options.index.path()))
 
   // A mistyped folder should stop the run, and not use up the queue.
   if lookups.build_error(index) is some(reason) { fail index_error(options.index, reason) }
 
-  var is_complete = true
-  each_line(queue, (number, line) => {
-    if not diff_stack(index, number, line) { is_complete = false }
-  })
-
-  is_complete
+  diff_lines(index, queue)
 }
 
 fn run(command: Command) -> u8 {
@@ -191,6 +217,15 @@ fn run(command: Command) -> u8 {
 }
 
 fn main() -> u8 {
+  // `diff` exits with 0 exactly when every stack was compared, and with 1 when the queue was
+  // finished but some weren't.
+  claim diff_lines.calls.size <= 1
+  claim if cli.read<Command> returned :diff(_) {
+    result == if diff_lines returned true { 0 } else if diff_lines returned false { 1 } else { 2 }
+  }
+
+  claim never uses Stdout except [diff_lines, cli.read, cli.report]
+
   command = cli.read<Command>("layerdiff") catch e { return cli.report(e) }
   run(command) catch e { io.report(2, "layerdiff: {e}") }
 }
