@@ -42,6 +42,12 @@ pub fn compare(index: Index, stack: Stack) -> Diff {
     }
   }
 
+  // Nor is any layer made up, or both shared and missing.
+  claim if succeeds {
+    (every digest in result.shared { stack.sizes.has(digest) and not result.missing.has(digest) })
+      and every digest, size in result.missing { stack.sizes.get(digest) == size }
+  }
+
   answers = ask(index, stack.sizes.keys())
   stored = answers.filter(answer => answer.is_stored).map(answer => answer.digest)
   Diff.of(stack, Set.of(stored))

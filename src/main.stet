@@ -64,6 +64,12 @@ fn write_batch(edit draft: Draft, batch: [Digest], options: WriteOptions) {
 
 // No differ sees the index until it has the whole list, since it would call the rest missing.
 fn write_index(options: WriteOptions) {
+  claim before Draft.publish {
+    each_digest returned _ and every Draft.write returned outcome { outcome is :ok }
+  }
+
+  claim if succeeds { Draft.publish returned :ok and io.sync_parent returned _ }
+
   var draft = match Draft.begin(grants.writable(options.into.path())) {
     :ok(begun) => begun
     :failed(e) => fail index_error(options.into, e.message)
@@ -94,6 +100,9 @@ fn create(options: WriteOptions) {
 }
 
 fn add(options: WriteOptions) {
+  claim before DigestIndex.add { each_digest returned _ }
+  claim if succeeds { DigestIndex.add returned :ok and io.sync_parent returned _ }
+
   var added = List<Digest>()
   each_digest(options.file, digest => added.push(digest))
   folder = grants.writable(options.into.path())
@@ -102,7 +111,7 @@ fn add(options: WriteOptions) {
   }
 
   match outcome {
-    :ok => io.sync_parent(options.into.path())  // The folder may be new.
+    :ok => io.sync_parent(options.into.path())  // The folder may just have been renamed into place.
     :failed(e) => fail index_error(options.into, e.message)
     :timed_out | :canceled | :malformed => fail NoAnswer {}
   }
@@ -222,6 +231,15 @@ fn main() -> u8 {
   claim diff_lines.calls.size <= 1
   claim if cli.read<Command> returned :diff(_) {
     result == if diff_lines returned true { 0 } else if diff_lines returned false { 1 } else { 2 }
+  }
+
+  // `create` and `add` exit with 0 only if the index said that it had saved the digests.
+  claim if result == 0 {
+    not cli.read<Command> returned :create(_) or Draft.publish returned :ok
+  }
+
+  claim if result == 0 {
+    not cli.read<Command> returned :add(_) or DigestIndex.add returned :ok
   }
 
   claim never uses Stdout except [diff_lines, cli.read, cli.report]

@@ -25,7 +25,20 @@ ConflictingSizes is Shown {
   fn text(self) -> Text { "{@digest} is listed with two different sizes" }
 }
 
-pub fn parse(line: [u8]) -> Stack { Stack.of(json.decode<Manifest>(line)) }
+pub fn parse(line: [u8]) -> Stack {
+  // The stack is made from the line's manifest as it was decoded, and nothing else refuses it.
+  claim before Stack.of(manifest) {
+    any json.decode<Manifest>(text) returned decoded { text == line and decoded == manifest }
+  }
+
+  claim if succeeds {
+    any Stack.of returned stack { identical(stack, result) }
+  }
+
+  claim if fails { json.decode<Manifest> failed _ or Stack.of failed _ }
+
+  Stack.of(json.decode<Manifest>(line))
+}
 
 pub fn Stack.of(manifest: Manifest) -> Stack {
   // The stack has every layer that's listed, with its size, and no other.
