@@ -11,7 +11,8 @@
 - **What if a manifest gives one layer two sizes?** No total would be right, so that manifest is
   refused, and the queue goes on.
 - **Can a layer leave the store?** The spec doesn't say so, and the index only grows. After a
-  cleanup, `create` an index in another folder and rename its file over the old one, while no `add` is running.
+  cleanup, `create` an index in another folder and rename its file over the old one, while no `add`
+  is running.
 - **May `add` start an index?** It used to, and now only `create` does, so a script's first `add` has
   to change. `add` can't tell a new store from one whose index was lost, which would break rule 1.
 
@@ -31,12 +32,12 @@
 - A stack's name can't be empty or have control characters. Two stacks may have the same name.
 - Shared layers are printed first and then missing ones, each in the manifest's order.
 - A refused manifest prints nothing on standard output. Standard error gives its line number.
-- A lookup waits for a rebuild, for `create`, or for an `add` that's writing, however long that takes.
+- A lookup waits for a rebuild, for `create`, or for an `add` that's writing, however long it takes.
 - A damaged file is never repaired or partly used. The differ reads it again for each stack, so it
   recovers as soon as a sound file is put in its place. Damage to lines that the index has already
   read goes unnoticed until the next rebuild, and the answers stay right meanwhile.
 - If another folder is renamed into the index's place, the index restarts, which is logged and
   counted as one crash. If a symbolic link to the folder is moved, stacks are unknown until the
   differ is started again or the link is moved back, since the sandbox follows it only at the start.
-- `add` reads the whole file first, and refuses a damaged one, even if a running differ still answers.
+- `add` reads the whole file first, and refuses a damaged one, even if a running differ can answer.
 - A digest that's added twice takes up two lines.
