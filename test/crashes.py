@@ -2,13 +2,14 @@
 """Kills the C index under a running program, at rest and in the middle of its work."""
 import fcntl
 import os
+import shutil
 import signal
 import subprocess
 import time
 from contextlib import contextmanager, suppress
 from pathlib import Path
 
-from harness import PROGRAM, Differ, create, index_process, lines, manifest
+from harness import PROGRAM, Differ, add, create, index_process, lines, manifest
 from harness import report, unknown_report, wait_for
 
 # The last digest in the file is the one that an unfinished rebuild would call missing.
@@ -41,9 +42,12 @@ def crash_next_index(program, dead, microseconds):
     os.kill(int(born.pop()), signal.SIGKILL)
 
 
+def bytes_read(process):
+    return int((process / "io").read_text().split()[1])
+
+
 def has_begun_rebuilding(process):
-    bytes_read = int((process / "io").read_text().split()[1])
-    return bytes_read > 1_000_000
+    return bytes_read(process) > 1_000_000
 
 
 def is_waiting_for_lock(process):
@@ -57,6 +61,19 @@ def stalled_index():
     fcntl.flock(folder, fcntl.LOCK_EX)
     yield
     os.close(folder)
+
+
+@contextmanager
+def paused_rebuild(differ):
+    """Holds the index still partway through its file, as if that took minutes to read."""
+    process = wait_for(lambda: index_process(differ.process))
+    wait_for(lambda: has_begun_rebuilding(process))
+    os.kill(int(process.name), signal.SIGSTOP)
+    try:
+        assert bytes_read(process) < os.path.getsize("store/digests"), "the rebuild wasn't caught"
+        yield
+    finally:
+        os.kill(int(process.name), signal.SIGCONT)
 
 
 def test_crashes_between_stacks():
@@ -81,6 +98,36 @@ def test_crashes_during_rebuilds():
     for _ in range(3):
         differ.expect(RIGHT_REPORT)
     differ.finish(0)
+
+
+def test_a_layer_that_is_stored_during_a_rebuild_is_not_missing():
+    def append(folder):
+        add(folder, [ABSENT])
+
+    def replace_file(folder):
+        create("next", STACK)
+        os.rename("next/digests", f"{folder}/digests")
+
+    def replace_folder(folder):
+        create("next", STACK)
+        shutil.rmtree(folder)
+        os.rename("next", folder)
+
+    for store_it in [append, replace_file, replace_folder]:
+        for is_first_build in [False, True]:
+            shutil.copytree("store", "changing")
+            differ = Differ("changing")
+            if not is_first_build:
+                differ.send(STACK)
+                differ.expect(RIGHT_REPORT)
+                crash_index(differ.process)
+
+            differ.send(STACK)
+            with paused_rebuild(differ):
+                store_it("changing")
+            differ.expect(report(shared=STACK, missing=[]))
+            differ.finish(0)
+            shutil.rmtree("changing")
 
 
 def test_an_index_that_keeps_crashing_costs_one_stack():
@@ -240,6 +287,7 @@ def test_a_crash_while_appending_adds_all_or_nothing():
 create("store", range(FIRST, LAST + 1))
 test_crashes_between_stacks()
 test_crashes_during_rebuilds()
+test_a_layer_that_is_stored_during_a_rebuild_is_not_missing()
 test_an_index_that_keeps_crashing_costs_one_stack()
 test_crashes_during_the_first_build_do_not_end_the_run()
 test_a_kill_as_the_program_loads_takes_nothing_from_the_queue()
