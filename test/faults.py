@@ -2,6 +2,7 @@
 """Builds the C index by itself, fails each of its calls in turn, and cuts the power before each."""
 import ctypes
 import errno
+import fcntl
 import itertools
 import os
 import re
@@ -250,6 +251,84 @@ def test_add_notices_what_changes_while_it_checks_the_file():
             assert look_up(index) == (expected or {1, 2, 3, 4}), change
 
 
+def can_lock(folder):
+    descriptor = os.open(folder, os.O_RDONLY)
+    try:
+        fcntl.flock(descriptor, fcntl.LOCK_EX | fcntl.LOCK_NB)
+        return True
+    except BlockingIOError:
+        return False
+    finally:
+        os.close(descriptor)
+
+
+class Store:
+    """An index's folder, and the layers that it's known to hold."""
+
+    def __init__(self, layers):
+        self.folder, self.layers = new_folder(), set(layers)
+        assert create(self.folder, self.layers) == 0
+
+    def next_layer(self):
+        layer = min(set(LAYERS) - self.layers, default=LAYERS[-1])
+        self.layers.add(layer)
+        return layer
+
+    def add(self):
+        assert append(self.folder, [self.next_layer()]) == 0
+
+    def replace(self):
+        other = new_folder()
+        assert create(other, [self.next_layer(), *self.layers]) == 0
+        os.rename(other / "digests", self.folder / "digests")
+
+
+def look_up_while_writing(index, store, write_at):
+    """Before each call that a writer could get ahead of, runs write_at(how many such came earlier)."""
+    chances, is_writing = [], False
+
+    def before_call(name, _descriptor):
+        nonlocal is_writing
+        if not is_writing and can_lock(store.folder):
+            is_writing = True
+            write_at(len(chances))
+            is_writing = False
+            chances.append(name)
+        return 0
+
+    with watching(before_call):
+        return look_up(index), chances
+
+
+def test_an_answer_has_all_that_was_stored_before_it_was_given():
+    def check(earlier_change, writes):
+        """Returns how many chances to write there were."""
+        store = Store([1, 2])
+        with open_index(store.folder) as index:
+            if earlier_change:
+                assert look_up(index) == store.layers
+                earlier_change(store)
+
+            def write_at(chance):
+                assert chance < 200, "the writers kept the lookup from ending"
+                if write := writes(chance):
+                    write(store)
+
+            answer, chances = look_up_while_writing(index, store, write_at)
+        assert answer == store.layers, (earlier_change, chances, answer, store.layers)
+        # Nor may a rebuild, which is long, keep writers out.
+        assert chances.count(b"getline") >= (1 if earlier_change == Store.add else 2), chances
+        return len(chances)
+
+    changes = [Store.add, Store.replace]
+    for earlier_change in [None, *changes]:
+        for first in range(check(earlier_change, lambda chance: None)):
+            for one, other in itertools.product(changes, repeat=2):
+                for second in range(first + 1, check(earlier_change, {first: one}.get)):
+                    check(earlier_change, {first: one, second: other}.get)
+        check(earlier_change, lambda chance: Store.add)
+
+
 def test_a_rebuild_that_runs_out_of_memory_or_cannot_read_gives_no_answers():
     early, late = frozenset(range(1, 11)), frozenset(range(11, 30))
     for is_catching_up in [False, True]:
@@ -275,4 +354,5 @@ def test_a_rebuild_that_runs_out_of_memory_or_cannot_read_gives_no_answers():
 test_an_add_is_all_or_nothing_and_lasts_once_it_has_succeeded()
 test_a_new_index_is_whole_or_absent_and_lasts_once_it_was_created()
 test_add_notices_what_changes_while_it_checks_the_file()
+test_an_answer_has_all_that_was_stored_before_it_was_given()
 test_a_rebuild_that_runs_out_of_memory_or_cannot_read_gives_no_answers()
