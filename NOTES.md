@@ -18,7 +18,7 @@
 
 ## Rules that must always hold
 1. A stored layer is never reported as missing. While the index is being rebuilt, a lookup waits, and
-   if the index can't answer, the stack is reported as unknown.
+   if the index can't answer, the stack is reported as unknown. What's stored during the wait counts.
 2. A crash of the index doesn't end the differ, or lose a stack from the queue.
 3. An answer about one digest is never taken for another's.
 4. A digest is accepted only as its algorithm name, a colon and exactly 64 lowercase hex characters.
@@ -33,6 +33,7 @@
 - Shared layers are printed first and then missing ones, each in the manifest's order.
 - A refused manifest prints nothing on standard output. Standard error gives its line number.
 - A lookup waits for a rebuild, for `create`, or for an `add` that's writing, however long it takes.
+- `add` doesn't wait for a rebuild, but only while the differ reads what was added during it.
 - A damaged file is never repaired or partly used. The differ reads it again for each stack, so it
   recovers as soon as a sound file is put in its place. Damage to lines that the index has already
   read goes unnoticed until the next rebuild, and the answers stay right meanwhile.

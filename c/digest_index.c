@@ -4,6 +4,7 @@
 #include <pthread.h>
 #include <stdlib.h>
 #include <string.h>
+#include <unistd.h>
 
 #include "digest_set.h"
 #include "index_file.h"
@@ -13,6 +14,7 @@ struct DigestIndex {
   pthread_mutex_t lock;  // Held for a whole lookup, so that the others wait for a rebuild.
   DigestSet stored;      // The digests in the file before `loaded`.
   IndexPosition loaded;
+  _Atomic bool has_opened_file;
 };
 
 DigestIndex *digest_index_open(const char *folder) {
@@ -46,11 +48,13 @@ static int load(DigestIndex *index, FILE *stream, IndexPosition end) {
 }
 
 // Reads whatever the index doesn't have yet: all of the file at first, and later what was appended.
+// That can take minutes, so writers carry on meanwhile.
 static int catch_up(DigestIndex *index) {
   FILE *stream;
   IndexPosition end;
   int error = index_file_open(index->folder, &stream, &end);
   if (error) return error;
+  index->has_opened_file = true;
 
   bool is_resuming = index->loaded.offset != index_file_start().offset;
   error = load(index, stream, end);
@@ -60,10 +64,36 @@ static int catch_up(DigestIndex *index) {
   return error;
 }
 
+// Reads what was appended during catch_up. Appends wait, or they could always stay ahead.
+static int read_rest(DigestIndex *index) {
+  int lock;
+  FILE *stream;
+  IndexPosition end;
+  int error = index_file_open_locked(index->folder, &lock, &stream, &end);
+  if (error) return error;
+
+  error = load(index, stream, end);
+  fclose(stream);
+  close(lock);
+  return error;
+}
+
+static int bring_up_to_date(DigestIndex *index) {
+  for (;;) {
+    int error = catch_up(index);
+    if (error) return error;
+    // If the file was replaced meanwhile, it only looks damaged. catch_up will tell which it is.
+    error = read_rest(index);
+    if (error != INDEX_DAMAGED) return error;
+  }
+}
+
+bool digest_index_has_opened_file(const DigestIndex *index) { return index->has_opened_file; }
+
 int digest_index_look_up(DigestIndex *index, const char *const *digests, size_t count,
                          DigestIndexReply *reply, void *context) {
   pthread_mutex_lock(&index->lock);
-  int error = catch_up(index);
+  int error = bring_up_to_date(index);
   for (size_t i = 0; !error && i < count; i++) {
     const char *entry = digest_set_find(&index->stored, digests[i]);
     reply(context, entry ? entry : digests[i], entry != NULL);

@@ -205,12 +205,16 @@ int index_file_append(const char *path, const char *const *digests, size_t count
   return error;
 }
 
+int index_file_open_locked(const char *path, int *lock, FILE **stream, IndexPosition *end) {
+  int error = lock_folder(path, LOCK_SH, lock);
+  if (!error && (error = open_file(*lock, O_RDONLY, stream, end))) close(*lock);
+  return error;
+}
+
 int index_file_open(const char *path, FILE **stream, IndexPosition *end) {
-  int folder;
-  int error = lock_folder(path, LOCK_SH, &folder);
-  if (error) return error;
-  error = open_file(folder, O_RDONLY, stream, end);
-  close(folder);  // The body never changes, so a long read needn't hold up an append.
+  int lock;
+  int error = index_file_open_locked(path, &lock, stream, end);
+  if (!error) close(lock);  // The body never changes, so a long read needn't hold up an append.
   return error;
 }
 

@@ -51,6 +51,9 @@ int index_file_append(const char *folder, const char *const *digests, size_t cou
 // Opens the file to read, and finds where its body ends now. The caller closes *stream.
 int index_file_open(const char *folder, FILE **stream, IndexPosition *end);
 
+// The same, but appends wait until the caller closes the descriptor *lock.
+int index_file_open_locked(const char *folder, int *lock, FILE **stream, IndexPosition *end);
+
 // Passes each digest from *position up to `end` to `visit`, and moves *position past it. Stops if
 // `visit` returns an error. The digests are known to be intact only once this has returned 0.
 int index_file_read(FILE *stream, IndexPosition *position, IndexPosition end,

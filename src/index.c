@@ -58,10 +58,11 @@ static void push_answer(void *answers, const char *digest, bool is_stored) {
 
 // The sandbox lets this process read the folder that had the index's name when the process started.
 // If another has been renamed into its place, only a new process can read that. So this one ends,
-// and the differ asks again as after any crash. A new process that's denied too reports it.
-static void restart_if_denied(int error) {
+// and the differ asks again as after any crash. A new process that's denied at once reports it.
+static void restart_if_denied(const DigestIndex *index, int error) {
   static atomic_bool has_looked_up;
-  if (atomic_exchange(&has_looked_up, true) && error == EACCES) {
+  bool is_new = !atomic_exchange(&has_looked_up, true) && !digest_index_has_opened_file(index);
+  if (error == EACCES && !is_new) {
     fputs("The index's folder may have been replaced, so the index is restarting.\n", stderr);
     _Exit(1);
   }
@@ -70,7 +71,7 @@ static void restart_if_denied(int error) {
 static StetOutcome index_Index_look_up(Index *self, TextList digests, StetOutcome ok(AnswerList result)) {
   AnswerList answers = {0};
   int error = digest_index_look_up((DigestIndex *)self, c_strings(digests), digests.size, push_answer, &answers);
-  restart_if_denied(error);
+  restart_if_denied((DigestIndex *)self, error);
   // The sandbox follows a symbolic link just once, as the whole program starts.
   if (error == EACCES) return stet_fail("permission denied (if a link to the folder has moved, start the differ again)");
   return error ? stet_fail("%s", index_strerror(error)) : ok(answers);
