@@ -46,6 +46,14 @@ expect_text err damaged
 expect_exit 2 "$PROGRAM" create --into emptied first
 expect_text err 'already has an index'
 
+# A list that has the name of create's draft isn't wiped and then taken for an empty store.
+mkdir staged
+cp first staged/digests.new
+expect_exit 2 "$PROGRAM" create --into staged staged/digests.new
+expect_text err digests.new
+diff first staged/digests.new
+test ! -e staged/digests
+
 expect_exit 2 "$PROGRAM" add --into store absent
 expect_text err 'no such file or folder'
 
