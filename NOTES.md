@@ -41,4 +41,6 @@
   counted as one crash. If a symbolic link to the folder is moved, stacks are unknown until the
   differ is started again or the link is moved back, since the sandbox follows it only at the start.
 - `add` reads the whole file first, and refuses a damaged one, even if a running differ can answer.
+- `create` works in FOLDER/digests.new. It removes an earlier draft or an index that has that name,
+  and refuses to start if any other file has it.
 - A digest that's added twice takes up two lines.

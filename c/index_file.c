@@ -26,6 +26,7 @@ const char *index_strerror(int error) {
   if (error == INDEX_ABSENT) return "the folder has no index";
   if (error == INDEX_DAMAGED) return "the index's file is damaged";
   if (error == INDEX_EXISTS) return "the folder already has an index";
+  if (error == INDEX_NOT_A_DRAFT) return "another file has the name " DRAFT_NAME ", so move it away";
   return strerror(error);
 }
 
@@ -109,15 +110,30 @@ struct IndexDraft {
   IndexPosition end;
 };
 
+// A draft that was cut off is empty, or starts with its header or with the gap that's left for it.
+// Any other file with its name is someone else's, and may be their list of digests.
+static int remove_old_draft(int folder) {
+  int file = openat(folder, DRAFT_NAME, O_RDONLY | O_NOFOLLOW | O_NONBLOCK | O_CLOEXEC);
+  if (file < 0) return errno == ENOENT ? 0 : errno == ELOOP ? INDEX_NOT_A_DRAFT : errno;
+  char start[sizeof MAGIC] = {0};
+  int error = pread(file, start, sizeof start - 1, 0) < 0 ? errno : 0;
+  close(file);
+  if (error) return error;
+
+  if (start[0] != '\0' && strcmp(start, MAGIC) != 0) return INDEX_NOT_A_DRAFT;
+  return unlinkat(folder, DRAFT_NAME, 0) == 0 ? 0 : errno;
+}
+
 static int open_draft(int folder, FILE **stream) {
   struct stat status;
   if (fstatat(folder, FILE_NAME, &status, AT_SYMLINK_NOFOLLOW) == 0) return INDEX_EXISTS;
-  if (errno != ENOENT) return errno;
+  int error = errno == ENOENT ? remove_old_draft(folder) : errno;
+  if (error) return error;
 
-  int file = openat(folder, DRAFT_NAME, O_WRONLY | O_CREAT | O_TRUNC | O_CLOEXEC, 0666);
+  int file = openat(folder, DRAFT_NAME, O_WRONLY | O_CREAT | O_EXCL | O_CLOEXEC, 0666);
   if (file < 0) return errno;
   if (lseek(file, HEADER_SIZE, SEEK_SET) >= 0 && (*stream = fdopen(file, "w"))) return 0;
-  int error = errno;
+  error = errno;
   close(file);
   return error;
 }

@@ -16,7 +16,7 @@
 #include <stdio.h>
 
 // The index's functions return 0, an errno value, or one of these.
-enum { INDEX_ABSENT = -1, INDEX_DAMAGED = -2, INDEX_EXISTS = -3 };
+enum { INDEX_ABSENT = -1, INDEX_DAMAGED = -2, INDEX_EXISTS = -3, INDEX_NOT_A_DRAFT = -4 };
 
 const char *index_strerror(int error);
 
@@ -32,7 +32,8 @@ IndexPosition index_file_start(void);
 // until it's closed. After an error from any call on it, all that's left to do is to close it.
 typedef struct IndexDraft IndexDraft;
 
-// Fails if the folder has an index's file, even a damaged one.
+// Fails if the folder has an index's file, even a damaged one, or if the draft's name,
+// "digests.new", is taken by anything but an earlier draft.
 int index_draft_begin(const char *folder, IndexDraft **draft);
 
 int index_draft_write(IndexDraft *draft, const char *const *digests, size_t count);

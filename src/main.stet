@@ -39,9 +39,9 @@ WriteOptions is cli.Cli { into as "--into FOLDER", file as "FILE" }
 DiffOptions is cli.Cli { index as "--index FOLDER", queue as "QUEUE" }
 
 // Calls `handle` with the digest on each line that isn't blank.
-fn each_digest<E>(file: cli.File?, handle: fn(Digest) fails E) {
+fn each_digest<E>(take list: io.Reader, handle: fn(Digest) fails E) {
   var number = 0
-  io.reader_or_stdin(file?.path()).each_line(line => {
+  list.each_line(line => {
     number += 1
     if line.trim().is_empty() { return }
     digest = Digest.of(line.utf8_lossy())
@@ -70,6 +70,8 @@ fn write_index(options: WriteOptions) {
 
   claim if succeeds { Draft.publish returned :ok and io.sync_parent returned _ }
 
+  // The list is opened first, so that its name can't lead to the new draft.
+  list = io.reader_or_stdin(options.file?.path())
   var draft = match Draft.begin(grants.writable(options.into.path())) {
     :ok(begun) => begun
     :failed(e) => fail index_error(options.into, e.message)
@@ -77,7 +79,7 @@ fn write_index(options: WriteOptions) {
   }
 
   var batch = List<Digest>()
-  each_digest(options.file, digest => {
+  each_digest(list, digest => {
     batch.push(digest)
     if batch.size == batch_size {
       write_batch(edit draft, batch, options)
@@ -104,7 +106,7 @@ fn add(options: WriteOptions) {
   claim if succeeds { DigestIndex.add returned :ok and io.sync_parent returned _ }
 
   var added = List<Digest>()
-  each_digest(options.file, digest => added.push(digest))
+  each_digest(io.reader_or_stdin(options.file?.path()), digest => added.push(digest))
   folder = grants.writable(options.into.path())
   outcome = tasks.isolated(() => DigestIndex.add(folder, added)) catch tasks.StopReport(_) {
     fail error.other("the index crashed, so add these digests again")

@@ -214,6 +214,25 @@ def test_a_new_index_is_whole_or_absent_and_lasts_once_it_was_created():
         assert (run.result, run.after) in [(INDEX_ABSENT, {INDEX_ABSENT}), (0, {first | second})]
 
 
+def test_no_draft_that_was_cut_off_gets_in_the_way():
+    folder, drafts = new_folder(), set()
+
+    def note_draft(_name, _descriptor):
+        for file in folder.glob("digests.new"):
+            drafts.update(mixtures(b"", file.read_bytes()))
+        return 0
+
+    with watching(note_draft):
+        assert create(folder, range(1, 17)) == 0
+    assert {contents[:1] for contents in drafts} == {b"", b"\0", b"l"}
+
+    for contents in drafts:
+        folder = new_folder()
+        (folder / "digests.new").write_bytes(contents)
+        assert create(folder, [20]) == 0
+        assert [rebuilt_from(file.read_bytes()) for file in folder.iterdir()] == [{20}]
+
+
 def test_add_notices_what_changes_while_it_checks_the_file():
     def damage(file, number):
         return file.read_bytes().replace(digest(number).encode(), digest(0).encode())
@@ -353,6 +372,7 @@ def test_a_rebuild_that_runs_out_of_memory_or_cannot_read_gives_no_answers():
 
 test_an_add_is_all_or_nothing_and_lasts_once_it_has_succeeded()
 test_a_new_index_is_whole_or_absent_and_lasts_once_it_was_created()
+test_no_draft_that_was_cut_off_gets_in_the_way()
 test_add_notices_what_changes_while_it_checks_the_file()
 test_an_answer_has_all_that_was_stored_before_it_was_given()
 test_a_rebuild_that_runs_out_of_memory_or_cannot_read_gives_no_answers()
