@@ -48,6 +48,14 @@ pub fn compare(index: Index, stack: Stack) -> Diff {
       and every digest, size in result.missing { stack.sizes.get(digest) == size }
   }
 
+  // It gives up only if the index replied with no answers, or three attempts were all cut short.
+  claim if fails {
+    (any Index.look_up returned outcome { outcome is not :ok(_) })
+      or (ask_once.calls.size >= 3
+        and ask_once never returned _
+        and every ask_once failed stop { stop is tasks.StopReport(_) })
+  }
+
   answers = ask(index, stack.sizes.keys())
   stored = answers.filter(answer => answer.is_stored).map(answer => answer.digest)
   Diff.of(stack, Set.of(stored))
@@ -69,18 +77,18 @@ pub fn build_error(index: Index) -> Text? {
 
 fn ask(index: Index, digests: [Digest]) -> List<Answer> {
   for _ in 0..max_attempts {
-    // A crash of the index is a panic here, and so is an answer about the wrong digest. The runtime
-    // logs either.
-    return tasks.isolated(() => ask_once(index, digests)) catch tasks.StopReport(_) { continue }
+    return ask_once(index, digests) catch tasks.StopReport(_) { continue }
   }
 
   fail Unanswered.kept_crashing
 }
 
+// A crash of the index is a panic here, and so is an answer about the wrong digest. The runtime
+// logs either, and this fails with a StopReport.
 fn ask_once(index: Index, digests: [Digest]) -> List<Answer> {
-  match index.look_up(digests) {
+  tasks.isolated(() => match index.look_up(digests) {
     :ok(answers) => answers
     :failed(e) => fail Unanswered.index_error(e.message)
     :timed_out | :canceled | :malformed => fail Unanswered.no_answer
-  }
+  })
 }

@@ -40,6 +40,8 @@ DiffOptions is cli.Cli { index as "--index FOLDER", queue as "QUEUE" }
 
 // Calls `handle` with the digest on each line that isn't blank.
 fn each_digest<E>(take list: io.Reader, handle: fn(Digest) fails E) {
+  claim if succeeds { io.Reader.each_line returned _ }
+
   var number = 0
   list.each_line(line => {
     number += 1
@@ -228,6 +230,8 @@ fn run(command: Command) -> u8 {
 }
 
 fn main() -> u8 {
+  claim cli.read<Command> called  // The claims below all go by what this returns.
+
   // `diff` exits with 0 exactly when every stack was compared, and with 1 when the queue was
   // finished but some weren't.
   claim diff_lines.calls.size <= 1
@@ -243,6 +247,10 @@ fn main() -> u8 {
   claim if result == 0 {
     not cli.read<Command> returned :add(_) or DigestIndex.add returned :ok
   }
+
+  // Nothing is saved from a list that wasn't read to its end, since the rest would look missing.
+  claim before Draft.publish { io.Reader.each_line returned _ }
+  claim before DigestIndex.add { io.Reader.each_line returned _ }
 
   claim never uses Stdout except [diff_lines, cli.read, cli.report]
 

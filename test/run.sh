@@ -57,6 +57,13 @@ test ! -e staged/digests
 expect_exit 2 "$PROGRAM" add --into store absent
 expect_text err 'no such file or folder'
 
+# A list that can't be read isn't taken for an empty one.
+expect_exit 2 "$PROGRAM" create --into unread store
+expect_text err "it's a folder"
+test -z "$(ls unread)"
+expect_exit 2 "$PROGRAM" add --into store < store
+expect_text err "it's a folder"
+
 printf '{"name":"web","layers":[{"digest":"%s","size":5},{"digest":"%s","size":70}]}\n' \
   $(digests 3 7) > queue
 printf 'stack web\n  shared %s\n  missing %s 70\n  bytes to copy: 70\n' $(digests 3 7) > expected
