@@ -4,15 +4,28 @@
 - **Does rule 2 have to cover the program's own loading?** It isn't met for about the first 2 ms.
   Stet's runtime loads the index before main runs, and ends the program if it dies then, or while its
   handle is made. Nothing has been read from the queue, so running it again is safe. To do that
-  unaided would take a second program, which starts this one.
+  unaided would take a second program, which starts this one. Nor is it met if the runtime's helper
+  process, which starts the index, is killed: the run ends with 101 at the next stack.
+- **Should a queue in a file be followed as it grows?** It's read only as far as its size at the
+  start, so manifests that are appended during the run get no report, and the exit code is still 0.
+  The differ could read on, or exit with 1. For now, use a pipe, as from `tail -n +1 -f`.
+- **Should `create` ask for proof that its list is whole?** It takes any list, even the empty one
+  from a command that failed, and a differ takes an old backup for the truth. Either breaks rule 1.
+  A required count of digests would catch the first, but every script would have to give one.
+- **Should the differ wait for a file that's lost or damaged?** It goes on through the queue and calls
+  each stack unknown, which takes seconds if the file is gone, and a rebuild for each stack if it's
+  damaged. Waiting would keep the queue, but stall it until someone steps in.
+- **Will the index be swapped by moving a symbolic link?** The sandbox follows one only at the start,
+  so stacks are then unknown until the differ is started again or the link is moved back. To follow
+  it, the index would need the right to read every folder that the link might lead to.
 - **Which algorithm names count?** The spec lists none, so any name of the form that OCI gives is
   accepted: lowercase letters and digits, in parts joined by one of `+._-`. The name is part of the
   digest, so `sha256:X` and `blake3:X` are two layers. If only `sha256` was meant, narrow `is_digest`.
 - **What if a manifest gives one layer two sizes?** No total would be right, so that manifest is
   refused, and the queue goes on.
 - **Can a layer leave the store?** The spec doesn't say so, and the index only grows. After a
-  cleanup, `create` an index in another folder and rename its file over the old one, while no `add`
-  is running.
+  cleanup, `create` an index in another folder and rename its file over the old one, with no `add`
+  from the listing to the rename.
 - **May `add` start an index?** It used to, and now only `create` does, so a script's first `add` has
   to change. `add` can't tell a new store from one whose index was lost, which would break rule 1.
 
@@ -38,8 +51,8 @@
   recovers as soon as a sound file is put in its place. Damage to lines that the index has already
   read goes unnoticed until the next rebuild, and the answers stay right meanwhile.
 - If another folder is renamed into the index's place, the index restarts, which is logged and
-  counted as one crash. If a symbolic link to the folder is moved, stacks are unknown until the
-  differ is started again or the link is moved back, since the sandbox follows it only at the start.
+  counted as one crash.
+- `create` and `add` make FOLDER if it's missing, and leave it there even if they then refuse.
 - `add` reads the whole file first, and refuses a damaged one, even if a running differ can answer.
 - `create` works in FOLDER/digests.new. It removes an earlier draft or an index that has that name,
   and refuses to start if any other file has it.
