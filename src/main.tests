@@ -1,5 +1,6 @@
 // These tests run the real main on a simulated machine.
-import server/scenarios { CommandResult, run_command }
+import sim
+import server/scenarios { CommandResult, main_host, run_command, start_command, write_file }
 import ./samples { digest, manifest }
 
 fn with_tool(scene: fn()) { scenarios.run(main, autostart: false, scene) }
@@ -83,6 +84,54 @@ test "the differ doesn't start without an index" with scenarios {
   with_tool(() => {
     expect diff([manifest("web", [(1, 5)])])
       == CommandResult { exit_code: 2, stderr: "layerdiff: store: the folder has no index\n" }
+  })
+}
+
+// The numbers of the lines that a differ has dealt with, if each stack is named for its line.
+fn dealt_with(stdout: Str, stderr: Str) -> List<Int> {
+  reported = stdout.lines().filter_map(line => line.strip_prefix("stack ")?.to_int())
+  refused =
+    stderr.lines().filter_map(line => line.strip_prefix("layerdiff: line ")?.cut(':').0.to_int())
+
+  (reported + refused).sorted()
+}
+
+test "whenever a queue grows, all that's in it by the last report is dealt with once"
+    with scenarios {
+  set_time_limit(120s)
+  lines = [manifest("1", [(1, 5)]), "[]", manifest("3", [(2, 7)]), "[]"]
+  text = lines.join("\r\n")
+
+  // At first the queue ends before a line, inside it, or before or inside its line ending.
+  whole = each(0..3)
+  size =
+    lines[..whole].sum(line => line.size + 2) + each(0, 1, lines[whole].size, lines[whole].size + 1)
+
+  operation = each(1..=10)
+  with_tool(() => {
+    store([1])
+    write_file("queue", text[..size])
+    differ = start_command("diff --index store queue")
+    (_, before) = sim.pause_at_file_operation(
+      operation,
+      1m,
+      () => differ.wait_for_exit(1m),
+      _ => {
+        main_host().edit_disk(disk => disk.write_file("queue", text))
+        dealt_with(differ.stdout(), differ.stderr())
+      },
+    )
+
+    if operation == 10 { expect before is none }  // So no operation was left out.
+    done = before else return
+    after = dealt_with(differ.stdout(), differ.stderr())
+
+    // The rest may be left only if it came after the last of what was there had been dealt with.
+    is_too_late = after == done and done.size == text[..size].lines().size
+    expect is_too_late or after == [1, 2, 3, 4]
+
+    // Half a manifest is refused only if the differ had already come to it.
+    if done.size < whole { expect differ.stdout().count("stack ") == 2 }
   })
 }
 
