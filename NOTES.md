@@ -6,9 +6,6 @@
   handle is made. Nothing has been read from the queue, so running it again is safe. To do that
   unaided would take a second program, which starts this one. Nor is it met if the runtime's helper
   process, which starts the index, is killed: the run ends with 101 at the next stack.
-- **Should a queue in a file be followed as it grows?** It's read only as far as its size at the
-  start, so manifests that are appended during the run get no report, and the exit code is still 0.
-  The differ could read on, or exit with 1. For now, use a pipe, as from `tail -n +1 -f`.
 - **Should `create` ask for proof that its list is whole?** It takes any list, even the empty one
   from a command that failed, and a differ takes an old backup for the truth. Either breaks rule 1.
   A required count of digests would catch the first, but every script would have to give one.
@@ -38,6 +35,8 @@
 5. A layer listed twice in one manifest is counted once.
 6. The bytes to copy equal the sum of the missing layers' sizes.
 7. Once `create` or `add` has succeeded, its digests stay in the index, whatever crashes later.
+8. When `diff` exits with 0 or 1, every manifest that was in its queue file by the time of its last
+   report or refusal has had exactly one report or refusal. README.md gives the limits.
 
 ## Other rules
 - Blank lines are skipped, and a manifest's other fields are ignored. `layers` has to be there.
@@ -45,6 +44,11 @@
 - A stack's name can't be empty or have control characters. Two stacks may have the same name.
 - Shared layers are printed first and then missing ones, each in the manifest's order.
 - A refused manifest prints nothing on standard output. Standard error gives its line number.
+- Appended lines are handled in order, and their numbers run on. A line that's finished before the
+  differ comes to it is one manifest. If the differ gets there first, it takes what's there for the
+  last line, which needs no newline.
+- If a last line grows after it was refused, the rest of that line is skipped, since it has had its
+  refusal. If it grows after it was reported, the rest is another manifest, with the same line number.
 - A lookup waits for a rebuild, for `create`, or for an `add` that's writing, however long it takes.
 - `add` doesn't wait for a rebuild, but only while the differ reads what was added during it.
 - A damaged file is never repaired or partly used. The differ reads it again for each stack, so it

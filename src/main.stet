@@ -12,6 +12,7 @@ import ./digests { Digest }
 import ./index { DigestIndex, Draft, Index }
 import ./lookups
 import ./manifests
+import ./queues { Queue }
 
 // How many digests `create` holds in memory.
 const batch_size = 4096
@@ -125,9 +126,10 @@ fn warn(line_number: Int, problem: Str) {
   Log.line("layerdiff: line {line_number}: {system.unquoted_line(problem)}")
 }
 
-// Returns whether the stack was compared. Its report is written at once, since the next manifest
-// may be hours away.
-fn diff_stack(index: Index, line_number: Int, line: [u8]) -> Bool {
+type Outcome = compared | unknown | refused
+
+// The report is written at once, since the next manifest may be hours away.
+fn diff_stack(index: Index, line_number: Int, line: [u8]) -> Outcome {
   // The line is read once, and it's that stack that's compared.
   claim manifests.parse.calls.size == 1 and manifests.parse(line) called
   claim lookups.compare.calls.size <= 1
@@ -146,49 +148,59 @@ fn diff_stack(index: Index, line_number: Int, line: [u8]) -> Bool {
       })
   }
 
-  claim if succeeds { result == (lookups.compare returned _) }
+  claim if succeeds { (result is :compared) == (lookups.compare returned _) }
+  claim if succeeds { (result is :refused) == (manifests.parse failed _) }
   claim if succeeds {
-    warn.calls.size == if result { 0 } else { 1 }
+    warn.calls.size == if result is :compared { 0 } else { 1 }
   }
 
   claim fails == (io.write_stdout failed _)
 
   stack = manifests.parse(line) catch e {
     warn(line_number, "the manifest was refused: {e}")
-    return false
+    return :refused
   }
 
   diff = lookups.compare(index, stack) catch e {
     warn(line_number, "the stack is unknown: {e}")
     io.write_stdout(diffs.unknown_report(stack))
-    return false
+    return :unknown
   }
 
   io.write_stdout(diffs.report(stack.name, diff))
-  true
+  :compared
 }
 
 // Returns whether every stack was compared.
-fn diff_lines(index: Index, take queue: io.Reader) -> Bool {
+fn diff_lines(index: Index, take queue: Queue) -> Bool {
   // Each manifest is dealt with once, before the next line is read, and nothing else is printed.
   claim before diff_stack(_, _, line) {
-    last io.Reader.read_line returned some(latest) and latest == line
+    last Queue.read_line returned some(latest) and latest == line
   }
 
-  claim before io.Reader.read_line { diff_stack.calls.size == manifests_read() }
+  claim before Queue.read_line { diff_stack.calls.size == manifests_read() }
   claim if succeeds { diff_stack.calls.size == manifests_read() }
   claim never uses Stdout except [diff_stack]
 
+  // Nothing is passed over but the rest of a line that has had its refusal.
+  claim before Queue.drop_rest_of_line { last diff_stack returned :refused }
+
   // Only a failure to read or write stops it before the end of the queue.
-  claim if succeeds { last io.Reader.read_line returned none }
-  claim fails == (io.Reader.read_line failed _ or diff_stack failed _)
+  claim if succeeds { last Queue.read_line returned none }
+  claim fails == (Queue.read_line failed _ or diff_stack failed _)
 
-  claim if succeeds { result == not diff_stack returned false }
+  claim if succeeds {
+    result == not (diff_stack returned :unknown or diff_stack returned :refused)
+  }
 
-  var is_complete = true, number = 0
+  var is_complete = true
   while queue.read_line() is some(line) {
-    number += 1
-    if not line.trim().is_empty() and not diff_stack(index, number, line) { is_complete = false }
+    if line.trim().is_empty() { continue }
+    outcome = diff_stack(index, queue.line_number, line)
+    if outcome is not :compared { is_complete = false }
+
+    // If this was half a manifest, the other half mustn't get a refusal of its own.
+    if outcome is :refused { queue.drop_rest_of_line() }
   }
 
   is_complete
@@ -196,7 +208,7 @@ fn diff_lines(index: Index, take queue: io.Reader) -> Bool {
 
 // How many lines that aren't blank have been read so far.
 spec fn manifests_read() -> Int {
-  io.Reader.read_line.calls.count(
+  Queue.read_line.calls.count(
     call => call.result is some(some(line)) and not line.trim().is_empty()
   )
 }
@@ -204,9 +216,9 @@ spec fn manifests_read() -> Int {
 // Returns whether every stack was compared.
 fn diff_queue(options: DiffOptions) -> Bool {
   // It starts on the queue unless that can't be opened, or the index itself reports an error.
-  claim diff_lines called or io.reader_or_stdin failed _ or Index.look_up returned :failed(_)
+  claim diff_lines called or Queue.open failed _ or Index.look_up returned :failed(_)
 
-  queue = io.reader_or_stdin(options.queue?.path())
+  queue = Queue.open(options.queue?.path())
   index = lookups.open(grants.readable(options.index.path()))
 
   // A mistyped folder should stop the run, and not use up the queue.

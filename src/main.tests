@@ -107,7 +107,7 @@ test "whenever a queue grows, all that's in it by the last report is dealt with 
   size =
     lines[..whole].sum(line => line.size + 2) + each(0, 1, lines[whole].size, lines[whole].size + 1)
 
-  operation = each(1..=10)
+  operation = each(1..=16)
   with_tool(() => {
     store([1])
     write_file("queue", text[..size])
@@ -122,7 +122,7 @@ test "whenever a queue grows, all that's in it by the last report is dealt with 
       },
     )
 
-    if operation == 10 { expect before is none }  // So no operation was left out.
+    if operation == 16 { expect before is none }  // So no operation was left out.
     done = before else return
     after = dealt_with(differ.stdout(), differ.stderr())
 

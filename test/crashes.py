@@ -9,8 +9,8 @@ import time
 from contextlib import contextmanager, suppress
 from pathlib import Path
 
-from harness import PROGRAM, Differ, add, create, index_process, lines, manifest
-from harness import report, unknown_report, wait_for
+from harness import PROGRAM, Differ, add, create, index_process, is_waiting_for_lock, lines
+from harness import manifest, report, unknown_report, wait_for
 
 # The last digest in the file is the one that an unfinished rebuild would call missing.
 COUNT = 1_000_000
@@ -48,11 +48,6 @@ def bytes_read(process):
 
 def has_begun_rebuilding(process):
     return bytes_read(process) > 1_000_000
-
-
-def is_waiting_for_lock(process):
-    waiters = [line.split() for line in Path("/proc/locks").read_text().splitlines() if "->" in line]
-    return any(process.name in waiter for waiter in waiters)
 
 
 @contextmanager

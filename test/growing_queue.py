@@ -7,7 +7,7 @@ import random
 import subprocess
 from pathlib import Path
 
-from harness import PROGRAM, create, manifest, report
+from harness import PROGRAM, create, index_process, is_waiting_for_lock, manifest, report, wait_for
 
 QUEUE = Path("queue")
 
@@ -140,8 +140,28 @@ def test_a_queue_that_shrinks_ends_the_run():
             assert rest == "".join(report([], layers(stack)) for stack in range(2, 2 + rest.count("stack ")))
 
 
+def test_a_queue_that_shrinks_during_the_first_build_ends_the_run():
+    for command in [NAMED, REDIRECTED]:
+        folder = os.open("store", os.O_RDONLY)
+        fcntl.flock(folder, fcntl.LOCK_EX)
+        differ = HeldDiffer(command, manifest([1]))
+        wait_for(lambda: (process := index_process(differ.process)) and is_waiting_for_lock(process))
+        os.truncate(QUEUE, 0)
+        os.close(folder)
+        assert differ.finish()[:2] == (2, ""), command
+
+
+def test_a_terminal_is_not_asked_again_after_its_end():
+    keyboard, terminal = os.openpty()
+    os.write(keyboard, manifest([1]).rstrip().encode() + b"\x04\x04")
+    got = subprocess.check_output([PROGRAM, "diff", "--index", "store"], stdin=terminal, text=True, timeout=60)
+    assert got == report([1], [])
+
+
 create("store", [1])
 test_a_manifest_that_is_appended_after_the_first_report_gets_one()
 test_a_queue_that_stays_ahead_of_the_differ_is_handled_as_if_it_had_been_whole()
 test_a_manifest_that_follows_a_reported_one_on_its_line_is_not_lost()
 test_a_queue_that_shrinks_ends_the_run()
+test_a_queue_that_shrinks_during_the_first_build_ends_the_run()
+test_a_terminal_is_not_asked_again_after_its_end()

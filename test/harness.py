@@ -78,6 +78,11 @@ def index_process(program):
     return None
 
 
+def is_waiting_for_lock(process):
+    waiters = [line.split() for line in Path("/proc/locks").read_text().splitlines() if "->" in line]
+    return any(process.name in waiter for waiter in waiters)
+
+
 class Differ:
     """A running differ, whose queue is a pipe."""
 

@@ -81,6 +81,10 @@ expect_text err damaged
 expect_exit 2 "$PROGRAM" diff --index absent queue
 test ! -e absent
 
+# A run that can't start leaves a redirected queue for the next.
+{ expect_exit 2 "$PROGRAM" diff --index absent; expect_exit 0 "$PROGRAM" diff --index store; } < queue
+diff expected out
+
 code=0
 "$PROGRAM" diff --index store queue > /dev/full 2> err || code=$?
 test "$code" = 2
