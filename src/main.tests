@@ -40,6 +40,15 @@ test "add doesn't start an index, and create doesn't replace one" with scenarios
   })
 }
 
+test "a failed listing doesn't become an index" with scenarios {
+  with_tool(() => {
+    refused = run_command("create --into store", input: "")
+    expect refused.exit_code == 2 and refused.stdout == "" and refused.stderr.contains("--count")
+    expect diff([manifest("web", [(1, 5)])])
+      == CommandResult { exit_code: 2, stderr: "layerdiff: store: the folder has no index\n" }
+  })
+}
+
 test "create loses no digest at the edge of a batch" with scenarios {
   numbers = List.filled_by(batch_size + each(-1, 0, 1), number => Size(number))
   with_tool(() => {
