@@ -1,4 +1,4 @@
-// layerdiff create --into FOLDER [FILE]
+// layerdiff create --into FOLDER [--count N] [FILE]
 // layerdiff add --into FOLDER [FILE]
 // layerdiff diff --index FOLDER [QUEUE]
 import cli
@@ -19,11 +19,19 @@ const batch_size = 4096
 
 // Says what image stacks share with a store of layers.
 type Command =
-  | create(WriteOptions)  // make an index, from a list of all the layers that the store holds
-  | add(WriteOptions)     // record that the store holds some layers
-  | diff(DiffOptions)     // compare each stack in a queue with the store
+  | create(CreateOptions)  // make an index, from a list of all the layers that the store holds
+  | add(AddOptions)        // record that the store holds some layers
+  | diff(DiffOptions)      // compare each stack in a queue with the store
 
-data WriteOptions {
+type Count = Int where it >= 0, "can't be negative"
+
+data CreateOptions {
+  into: cli.File,   // the index's folder
+  count: Count?,    // how many digests the list must have (without it, at least one)
+  file: cli.File?,  // digests, one on each line (default: standard input)
+}
+
+data AddOptions {
   into: cli.File,   // the index's folder
   file: cli.File?,  // digests, one on each line (default: standard input)
 }
@@ -36,7 +44,11 @@ data DiffOptions {
 Command is cli.Cli
 
 // `diff` names the folder by another option, so that it isn't allowed to write to it.
-WriteOptions is cli.Cli { into as "--into FOLDER", file as "FILE" }
+CreateOptions is cli.Cli {
+  into as "--into FOLDER", count as "--count N", file as "FILE"
+}
+
+AddOptions is cli.Cli { into as "--into FOLDER", file as "FILE" }
 DiffOptions is cli.Cli { index as "--index FOLDER", queue as "QUEUE" }
 
 // Calls `handle` with the digest on each line that isn't blank.
@@ -57,7 +69,7 @@ fn index_error(folder: cli.File, reason: Str) -> error.Error {
   error.other("{folder}: {system.unquoted_line(reason)}")
 }
 
-fn write_batch(edit draft: Draft, batch: [Digest], options: WriteOptions) {
+fn write_batch(edit draft: Draft, batch: [Digest], options: CreateOptions) {
   match draft.write(batch) {
     :ok => {}
     :failed(e) => fail index_error(options.into, e.message)
@@ -66,9 +78,14 @@ fn write_batch(edit draft: Draft, batch: [Digest], options: WriteOptions) {
 }
 
 // No differ sees the index until it has the whole list, since it would call the rest missing.
-fn write_index(options: WriteOptions) {
+fn write_index(options: CreateOptions) {
   claim before Draft.publish {
     each_digest returned _ and every Draft.write returned outcome { outcome is :ok }
+  }
+
+  // A new index has as many digests as `--count` says, and isn't empty unless that says so.
+  claim before Draft.publish {
+    if options.count is some(count) { digests_written() == count } else { digests_written() > 0 }
   }
 
   claim if succeeds { Draft.publish returned :ok and io.sync_parent returned _ }
@@ -98,13 +115,16 @@ fn write_index(options: WriteOptions) {
   }
 }
 
-fn create(options: WriteOptions) {
+// How many digests have been given to a draft so far.
+spec fn digests_written() -> Int { Draft.write.calls.sum(call => call.args.digests.size) }
+
+fn create(options: CreateOptions) {
   tasks.isolated(() => write_index(options)) catch tasks.StopReport(_) {
     fail error.other("the index crashed, so create it again")
   }
 }
 
-fn add(options: WriteOptions) {
+fn add(options: AddOptions) {
   claim before DigestIndex.add { each_digest returned _ }
   claim if succeeds { DigestIndex.add returned :ok and io.sync_parent returned _ }
 
@@ -263,6 +283,12 @@ fn main() -> u8 {
   // Nothing is saved from a list that wasn't read to its end, since the rest would look missing.
   claim before Draft.publish { io.Reader.each_line returned _ }
   claim before DigestIndex.add { io.Reader.each_line returned _ }
+
+  // Only `write_index` makes an index, and it goes by the count on the command line.
+  claim never uses Draft.publish except [write_index]
+  claim before write_index(options) {
+    any cli.read<Command> returned :create(given) { given.count == options.count }
+  }
 
   claim never uses Stdout except [diff_lines, cli.read, cli.report]
 

@@ -147,6 +147,37 @@ test "whenever a queue grows, all that's in it by the last report is dealt with 
 // There are few layers, so that they're often repeated and often stored.
 type Few = Int where 0 <= it < 6
 
+type Miscount = Int where -2 <= it <= 2
+
+// A line that's none is blank. The count is the list's length, give or take, or is left out.
+test "create takes a list exactly when it's as long as was said" (
+  lines: List<Few?>,
+  miscount: Miscount?,
+) with scenarios {
+  input = lines.map(line => if line is some(layer) { "{digest(layer)}\n" } else { " \n" }).join("")
+  length = lines.count(line => line is not none)
+  count = miscount.map(by => (length + by).abs())
+  option = if count is some(number) { " --count {number}" } else { "" }
+  with_tool(() => {
+    created = run_command("create --into store{option}", input: input)
+    if count == length or (count is none and length > 0) {
+      expect created == CommandResult {}
+    } else {
+      expect created.exit_code == 2 and created.stdout == "" and created.stderr.contains("--count")
+      if count is some(number) {
+        expect created.stderr.words().filter_map(word => word.to_int()) == [length, number]
+      }
+
+      expect diff([]).stderr == "layerdiff: store: the folder has no index\n"
+      expect run_command("create --into store --count {length}", input: input) == CommandResult {}
+    }
+
+    expect diff([
+      manifest("web", lines.filter_map(line => line.map(layer => (Size(layer), 1)))),
+    ]).stdout.ends_with("  bytes to copy: 0\n")
+  })
+}
+
 test "matches a simple model" (stored: List<Few>, stacks: List<List<Few>>) with scenarios {
   var queue = List<Text>(), expected = ""
   for at, listed in stacks {
