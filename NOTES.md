@@ -6,9 +6,6 @@
   handle is made. Nothing has been read from the queue, so running it again is safe. To do that
   unaided would take a second program, which starts this one. Nor is it met if the runtime's helper
   process, which starts the index, is killed: the run ends with 101 at the next stack.
-- **Should `create` ask for proof that its list is whole?** It takes any list, even the empty one
-  from a command that failed, and a differ takes an old backup for the truth. Either breaks rule 1.
-  A required count of digests would catch the first, but every script would have to give one.
 - **Should the differ wait for a file that's lost or damaged?** It goes on through the queue and calls
   each stack unknown, which takes seconds if the file is gone, and a rebuild for each stack if it's
   damaged. Waiting would keep the queue, but stall it until someone steps in.
@@ -37,6 +34,8 @@
 7. Once `create` or `add` has succeeded, its digests stay in the index, whatever crashes later.
 8. When `diff` exits with 0 or 1, every manifest that was in its queue file by the time of its last
    report or refusal has had exactly one report or refusal. README.md gives the limits.
+9. `create` never makes an index from a list whose length differs from `--count`, or from an empty
+   list without it, even for a moment.
 
 ## Other rules
 - Blank lines are skipped, and a manifest's other fields are ignored. `layers` has to be there.
@@ -57,6 +56,8 @@
 - If another folder is renamed into the index's place, the index restarts, which is logged and
   counted as one crash.
 - `create` and `add` make FOLDER if it's missing, and leave it there even if they then refuse.
+- `create` and `add` read a list in a file only as far as its size when they opened it.
+- `--count` goes up to 2^63 - 1. A list that's too long is read to its end, to say how long it is.
 - `add` reads the whole file first, and refuses a damaged one, even if a running differ can answer.
 - `create` works in FOLDER/digests.new. It removes an earlier draft or an index that has that name,
   and refuses to start if any other file has it.

@@ -51,18 +51,27 @@ CreateOptions is cli.Cli {
 AddOptions is cli.Cli { into as "--into FOLDER", file as "FILE" }
 DiffOptions is cli.Cli { index as "--index FOLDER", queue as "QUEUE" }
 
-// Calls `handle` with the digest on each line that isn't blank.
-fn each_digest<E>(take list: io.Reader, handle: fn(Digest) fails E) {
-  claim if succeeds { io.Reader.each_line returned _ }
+// A list that has a digest on each line that isn't blank.
+type DigestList { lines: io.Reader, line_number: Int = 0 }
 
-  var number = 0
-  list.each_line(line => {
-    number += 1
-    if line.trim().is_empty() { return }
-    digest = Digest.of(line.utf8_lossy())
-      else fail error.other("line {number} isn't a digest, so nothing was added")
-    handle(digest)
-  })
+fn DigestList.open(file: cli.File?) -> DigestList {
+  DigestList { lines: io.reader_or_stdin(file?.path()) }
+}
+
+fn DigestList.next(edit self) -> Digest? {
+  claim if succeeds and result is none { io.Reader.read_line returned none }
+  claim if succeeds {
+    digests_listed() == if result is none { 0 } else { 1 }
+  }
+
+  while @lines.read_line() is some(line) {
+    @line_number += 1
+    if line.trim().is_empty() { continue }
+    return Digest.of(line.utf8_lossy())
+      else fail error.other("line {@line_number} isn't a digest, so nothing was added")
+  }
+
+  none
 }
 
 fn index_error(folder: cli.File, reason: Str) -> error.Error {
@@ -77,11 +86,30 @@ fn write_batch(edit draft: Draft, batch: [Digest], options: CreateOptions) {
   }
 }
 
+// A list can't show that it's whole, since a pipe whose writer has died looks finished.
+fn check_length(length: Int, count: Count?) {
+  match count {
+    some(expected) => if length != expected {
+      fail error.other(
+        "the list's length is {length} but --count is {expected}, so no index was made"
+      )
+    }
+    none => if length == 0 {
+      fail error.other(
+        "the list has no digests, so no index was made (an empty store takes --count 0)"
+      )
+    }
+  }
+}
+
 // No differ sees the index until it has the whole list, since it would call the rest missing.
 fn write_index(options: CreateOptions) {
   claim before Draft.publish {
-    each_digest returned _ and every Draft.write returned outcome { outcome is :ok }
+    DigestList.next returned none and every Draft.write returned outcome { outcome is :ok }
   }
+
+  // The draft is given as many digests as the list has lines that aren't blank.
+  claim before Draft.publish { digests_written() == digests_listed() }
 
   // A new index has as many digests as `--count` says, and isn't empty unless that says so.
   claim before Draft.publish {
@@ -91,28 +119,39 @@ fn write_index(options: CreateOptions) {
   claim if succeeds { Draft.publish returned :ok and io.sync_parent returned _ }
 
   // The list is opened first, so that its name can't lead to the new draft.
-  list = io.reader_or_stdin(options.file?.path())
+  var list = DigestList.open(options.file)
   var draft = match Draft.begin(grants.writable(options.into.path())) {
     :ok(begun) => begun
     :failed(e) => fail index_error(options.into, e.message)
     :timed_out | :canceled | :malformed => fail NoAnswer {}
   }
 
-  var batch = List<Digest>()
-  each_digest(list, digest => {
+  var batch = List<Digest>(), length = 0
+  while list.next() is some(digest) {
+    invariant length == digests_listed() and length == digests_written() + batch.size
+
+    length += 1
     batch.push(digest)
     if batch.size == batch_size {
       write_batch(edit draft, batch, options)
       batch.clear()
     }
-  })
+  }
 
+  check_length(length, options.count)
   write_batch(edit draft, batch, options)
   match draft.publish() {
     :ok => io.sync_parent(options.into.path())  // The folder may be new.
     :failed(e) => fail index_error(options.into, e.message)
     :timed_out | :canceled | :malformed => fail NoAnswer {}
   }
+}
+
+// How many lines of a list that aren't blank have been read so far.
+spec fn digests_listed() -> Int {
+  io.Reader.read_line.calls.count(
+    call => call.result is some(some(line)) and not line.trim().is_empty()
+  )
 }
 
 // How many digests have been given to a draft so far.
@@ -125,11 +164,11 @@ fn create(options: CreateOptions) {
 }
 
 fn add(options: AddOptions) {
-  claim before DigestIndex.add { each_digest returned _ }
+  claim before DigestIndex.add { DigestList.next returned none }
   claim if succeeds { DigestIndex.add returned :ok and io.sync_parent returned _ }
 
-  var added = List<Digest>()
-  each_digest(io.reader_or_stdin(options.file?.path()), digest => added.push(digest))
+  var list = DigestList.open(options.file), added = List<Digest>()
+  while list.next() is some(digest) { added.push(digest) }
   folder = grants.writable(options.into.path())
   outcome = tasks.isolated(() => DigestIndex.add(folder, added)) catch tasks.StopReport(_) {
     fail error.other("the index crashed, so add these digests again")
@@ -281,8 +320,8 @@ fn main() -> u8 {
   }
 
   // Nothing is saved from a list that wasn't read to its end, since the rest would look missing.
-  claim before Draft.publish { io.Reader.each_line returned _ }
-  claim before DigestIndex.add { io.Reader.each_line returned _ }
+  claim before Draft.publish { io.Reader.read_line returned none }
+  claim before DigestIndex.add { io.Reader.read_line returned none }
 
   // Only `write_index` makes an index, and it goes by the count on the command line.
   claim never uses Draft.publish except [write_index]

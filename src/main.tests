@@ -49,6 +49,75 @@ test "a failed listing doesn't become an index" with scenarios {
   })
 }
 
+test "a list that was cut off is refused, and the whole one is then taken" with scenarios {
+  (a, b, c) = (digest(10), digest(11), digest(12))
+  with_tool(() => {
+    write_file("list", "{a}\n\n{b}\n{a}\n")
+    write_file(
+      "queue",
+      "{manifest("web", [(10, 900), (12, 35), (11, 7)])}\n\n{manifest("api", [(12, 35), (12, 35)])}",
+    )
+    expect run_command("create --into store --count 3", input: "{a}\n{b}\n") == CommandResult {
+      exit_code: 2,
+      stderr: "layerdiff: the list's length is 2 but --count is 3, so no index was made\n",
+    }
+
+    expect run_command("diff --index store queue")
+      == CommandResult { exit_code: 2, stderr: "layerdiff: store: the folder has no index\n" }
+    expect run_command("create --into store --count 3 list") == CommandResult {}
+    expect run_command("diff --index store queue") == CommandResult {
+      stdout: """
+        stack web
+          shared {a}
+          shared {b}
+          missing {c} 35
+          bytes to copy: 35
+        stack api
+          missing {c} 35
+          bytes to copy: 35
+
+        """,
+    }
+  })
+}
+
+test "an index of an empty store takes --count 0" with scenarios {
+  with_tool(() => {
+    expect run_command("create --into store --count 0", input: "{digest(10)}\n") == CommandResult {
+      exit_code: 2,
+      stderr: "layerdiff: the list's length is 1 but --count is 0, so no index was made\n",
+    }
+
+    expect run_command("create --into store --count 0", input: "\n  \n") == CommandResult {}
+    expect run_command("add --into store", input: "") == CommandResult {}
+    expect diff([manifest("web", [(10, 900), (12, 35), (11, 7)])]) == CommandResult {
+      stdout: """
+        stack web
+          missing {digest(10)} 900
+          missing {digest(12)} 35
+          missing {digest(11)} 7
+          bytes to copy: 942
+
+        """,
+    }
+  })
+}
+
+test "only create takes a count, and only a whole number from 0 up" with scenarios {
+  arguments = each(
+    "create --count -1",
+    "create --count 1.0",
+    "create --count x",
+    "create --count=",
+    "add --count 1",
+  )
+  with_tool(() => {
+    refused = run_command("{arguments} --into store", input: digest(1))
+    expect refused.exit_code == 2 and refused.stdout == "" and refused.stderr.contains("--count")
+    expect refused.stderr.contains("--help")
+  })
+}
+
 test "create loses no digest at the edge of a batch" with scenarios {
   numbers = List.filled_by(batch_size + each(-1, 0, 1), number => Size(number))
   with_tool(() => {
@@ -60,7 +129,7 @@ test "create loses no digest at the edge of a batch" with scenarios {
 
 fn store(numbers: [Size]) {
   input = numbers.map(digest).join("\n")
-  expect run_command("create --into store", input: input) == CommandResult {}
+  expect run_command("create --into store --count {numbers.size}", input: input) == CommandResult {}
 }
 
 fn diff(queue: [Text]) -> CommandResult {
@@ -165,7 +234,8 @@ test "create takes a list exactly when it's as long as was said" (
     } else {
       expect created.exit_code == 2 and created.stdout == "" and created.stderr.contains("--count")
       if count is some(number) {
-        expect created.stderr.words().filter_map(word => word.to_int()) == [length, number]
+        expect created.stderr.words().filter_map(word => word.trim_suffix(",").to_int())
+          == [length, number]
       }
 
       expect diff([]).stderr == "layerdiff: store: the folder has no index\n"

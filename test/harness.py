@@ -18,7 +18,8 @@ def lines(numbers):
 
 
 def create(folder, numbers):
-    subprocess.run([PROGRAM, "create", "--into", folder], input=lines(numbers), text=True, check=True)
+    arguments = [PROGRAM, "create", "--into", folder, "--count", str(len(numbers))]
+    subprocess.run(arguments, input=lines(numbers), text=True, check=True)
 
 
 def add(folder, numbers):

@@ -23,9 +23,9 @@ def files_of_a_killed_create():
     return list(Path("killed").iterdir())
 
 
-def write_from(command, folder, file, is_redirected):
+def write_from(command, folder, file, is_redirected, options=()):
     """Returns whether the command succeeded."""
-    arguments = [PROGRAM, command, "--into", folder]
+    arguments = [PROGRAM, command, "--into", folder, *options]
     with open(file if is_redirected else os.devnull) as stdin:
         done = subprocess.run(arguments if is_redirected else [*arguments, file], stdin=stdin)
     assert done.returncode in [0, 2], done
@@ -67,14 +67,15 @@ def test_a_list_is_never_harmed_and_is_either_stored_whole_or_refused():
 
 
 def test_create_never_takes_its_own_file_for_the_list():
-    for name in OWN_NAMES:
+    counts = [[], ["--count", "0"]]  # A new draft would read as an empty list.
+    for name, options in itertools.product(OWN_NAMES, counts):
         folder = new_folder()
-        assert not write_from("create", folder, folder / name, is_redirected=False), name
+        assert not write_from("create", folder, folder / name, False, options), name
         assert not list(folder.iterdir()), name
 
-    for left, is_redirected in itertools.product(LEFT_BEHIND, [False, True]):
+    for left, is_redirected, options in itertools.product(LEFT_BEHIND, [False, True], counts):
         folder = new_folder()
-        assert not write_from("create", folder, shutil.copy(left, folder), is_redirected), left
+        assert not write_from("create", folder, shutil.copy(left, folder), is_redirected, options), left
         assert not (folder / "digests").exists(), left
 
 

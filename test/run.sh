@@ -32,6 +32,17 @@ tail -n +2 store/digests | diff first -
 expect_exit 2 "$PROGRAM" create --into unmade bad
 test -z "$(ls unmade)"
 
+# A list of the wrong length leaves nothing behind, even once some batches have been written.
+digests $(seq 10000) > long
+for count in 9999 10001; do
+  expect_exit 2 "$PROGRAM" create --into unmade --count $count long
+  expect_text err "10000 but --count is $count"
+  test -z "$(ls unmade)"
+done
+false | expect_exit 2 "$PROGRAM" create --into unmade
+test -z "$(ls unmade)"
+expect_exit 0 "$PROGRAM" create --into unmade --count 10000 long
+
 # What an append that crashed has left is dropped by the next.
 { digests 7 8; printf sha256:00; } >> store/digests
 digests 3 | expect_exit 0 "$PROGRAM" add --into store
