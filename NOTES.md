@@ -12,11 +12,20 @@ None.
 4. A digest is accepted only as its algorithm name, a colon and exactly 64 lowercase hex characters.
 5. A layer listed twice in one manifest is counted once.
 6. The bytes to copy equal the sum of the missing layers' sizes.
-7. Once `create` or `add` has succeeded, its digests stay in the index, whatever crashes later.
+7. Once `create` or `add` has succeeded, its digests stay in the index until `remove` or `replace`
+   takes them out, whatever crashes later.
 8. When `diff` exits with 0 or 1, every manifest that was in its queue file by the time of its last
    report or refusal has had exactly one report or refusal. README.md gives the limits.
-9. `create` never makes an index from a list whose length differs from `--count`, or from an empty
-   list without it, even for a moment.
+9. `create` and `replace` never make an index from a list whose length differs from `--count`, or
+   from an empty list without it, even for a moment.
+10. No replacement undoes an `add` or a `remove` that succeeded after its mark.
+11. Once `remove` has succeeded, no later lookup calls its digests shared, whatever crashes, until an
+    `add` or a replacement with a later mark brings them back.
+12. A layer that's in the index both before and after a change is never reported as missing.
+13. Each report comes from one state of the index, never from part of a change.
+14. Under a crash or a power cut, `remove`, `mark` and `replace` are each all or nothing, and last
+    once they've succeeded. A refusal leaves the index as it was.
+15. Only an index's newest mark lets it be replaced, and only once.
 
 ## Other rules
 - Any algorithm name of OCI's form counts: lowercase letters and digits, in parts joined by one of
@@ -32,10 +41,15 @@ None.
   last line, which needs no newline.
 - If a last line grows after it was refused, the rest of that line is skipped, since it has had its
   refusal. If it grows after it was reported, the rest is another manifest, with the same line number.
-- A lookup waits for a rebuild, for `create`, or for an `add` that's writing, however long it takes.
-- `add` doesn't wait for a rebuild, but only while the differ reads what was added during it.
+- A lookup waits for a rebuild, for `create`, or for a change that's being written, however long it
+  takes. `replace` holds others up only as it starts, and as it copies the changes since its mark.
+- A change doesn't wait for a rebuild, but only while the differ reads what was changed during it.
 - Only `create` starts an index.
-- For now, no layer leaves an index. After a cleanup of the store, replace it as README.md says.
+- A change counts as after a mark if it's written after it, even if its command started earlier.
+- `replace` checks the index and the mark before it reads its list, and again afterward.
+- Several `replace` commands may run at once. The first to finish with the newest mark takes effect.
+- `replace` is refused if another index, or even a copy, has taken its index's place while it ran.
+- A mark whose number couldn't be printed still counts, and so overtakes the one before it.
 - An index that's lost or damaged during a run makes stacks unknown, and the queue goes on.
 - A symbolic link that's moved isn't followed. Stacks are then unknown until the differ is started
   again or the link is moved back.
@@ -44,10 +58,14 @@ None.
   read goes unnoticed until the next rebuild, and the answers stay right meanwhile.
 - If another folder is renamed into the index's place, the index restarts, which is logged and
   counted as one crash.
-- `create` and `add` make FOLDER if it's missing, and leave it there even if they then refuse.
-- `create` and `add` read a list in a file only as far as its size when they opened it.
+- Every command but `diff` makes FOLDER if it's missing, and leaves it there even if it then refuses.
+- A list in a file is read only as far as its size when it was opened.
 - `--count` goes up to 2^63 - 1. A list that's too long is read to its end, to say how long it is.
-- `add` reads the whole file first, and refuses a damaged one, even if a running differ can answer.
+- `add`, `remove`, `mark` and `replace` read the whole file first, and refuse a damaged one, even if
+  a running differ can answer.
 - `create` works in FOLDER/digests.new. It removes an earlier draft or an index that has that name,
   and refuses to start if any other file has it.
-- A digest that's added twice takes up two lines.
+- `replace` works in FOLDER/digests.new.X, where X is 16 random hex digits. It removes the drafts
+  that killed replacements have left under such names, and leaves other files alone.
+- Each digest that's added or removed takes up a line, even if it changes nothing, and so does each
+  mark. A replacement drops the lines from before its mark.
