@@ -12,7 +12,7 @@
 struct DigestIndex {
   char *folder;
   pthread_mutex_t lock;  // Held for a whole lookup, so that the others wait for a rebuild.
-  DigestSet stored;      // The digests in the file before `loaded`.
+  DigestSet stored;      // What the lines before `loaded` leave stored.
   IndexPosition loaded;
   _Atomic bool has_opened_file;
 };
@@ -34,7 +34,11 @@ void digest_index_close(DigestIndex *index) {
   free(index);
 }
 
-static int remember(void *set, const char *digest) { return digest_set_add(set, digest); }
+static int remember(void *set, const char *digest, bool is_stored) {
+  if (is_stored) return digest_set_add(set, digest);
+  digest_set_remove(set, digest);
+  return 0;
+}
 
 // After an error, nothing that was read can be trusted, so the index is left empty.
 static int load(DigestIndex *index, FILE *stream, IndexPosition end) {

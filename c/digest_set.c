@@ -1,6 +1,7 @@
 #include "digest_set.h"
 
 #include <errno.h>
+#include <stdbool.h>
 #include <stdint.h>
 #include <stdlib.h>
 #include <string.h>
@@ -8,8 +9,9 @@
 #include "fnv.h"
 
 typedef struct DigestSlot {
-  uint64_t hash;  // 0 if the slot is free.
-  size_t start;   // Where the digest is in `texts`.
+  uint64_t hash;            // 0 if the slot is free.
+  uint64_t start : 63;      // Where the digest is in `texts`.
+  uint64_t is_removed : 1;  // It keeps its slot and its text, and has them again if it's added.
 } DigestSlot;
 
 static uint64_t hash_of(const char *digest) {
@@ -62,19 +64,26 @@ int digest_set_add(DigestSet *set, const char *digest) {
 
   uint64_t hash = hash_of(digest);
   DigestSlot *slot = slot_for(set, digest, hash);
+  slot->is_removed = false;
   if (slot->hash != 0) return 0;
 
-  *slot = (DigestSlot){hash, set->texts_size};
+  *slot = (DigestSlot){.hash = hash, .start = set->texts_size};
   memcpy(set->texts + set->texts_size, digest, size);
   set->texts_size += size;
   set->digest_count++;
   return 0;
 }
 
+void digest_set_remove(DigestSet *set, const char *digest) {
+  if (set->slot_count == 0) return;
+  DigestSlot *slot = slot_for(set, digest, hash_of(digest));
+  if (slot->hash != 0) slot->is_removed = true;
+}
+
 const char *digest_set_find(const DigestSet *set, const char *digest) {
   if (set->slot_count == 0) return NULL;
   DigestSlot *slot = slot_for(set, digest, hash_of(digest));
-  return slot->hash != 0 ? set->texts + slot->start : NULL;
+  return slot->hash != 0 && !slot->is_removed ? set->texts + slot->start : NULL;
 }
 
 void digest_set_clear(DigestSet *set) {

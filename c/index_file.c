@@ -4,7 +4,6 @@
 #include <errno.h>
 #include <fcntl.h>
 #include <inttypes.h>
-#include <stdbool.h>
 #include <stdlib.h>
 #include <string.h>
 #include <sys/file.h>
@@ -15,12 +14,16 @@
 
 #define FILE_NAME "digests"
 #define DRAFT_NAME "digests.new"
-#define MAGIC "layer-index 1 "
+#define MAGIC "layer-index "
 
-// Each of the header's three numbers is 16 digits and a space or a newline.
-enum { HEADER_SIZE = sizeof MAGIC - 1 + 3 * 17 };
+// What a line of the body starts with. A digest starts with a letter or a digit.
+#define ADDITION ""
+#define REMOVAL "-"
 
-IndexPosition index_file_start(void) { return (IndexPosition){HEADER_SIZE, FNV_START}; }
+// The version is one digit, and the other three numbers 16. Each has a space or a newline after it.
+enum { HEADER_SIZE = sizeof MAGIC - 1 + 2 + 3 * 17 };
+
+IndexPosition index_file_start(void) { return (IndexPosition){HEADER_SIZE, FNV_START, false}; }
 
 const char *index_strerror(int error) {
   if (error == INDEX_ABSENT) return "the folder has no index";
@@ -31,7 +34,8 @@ const char *index_strerror(int error) {
 }
 
 static void format_header(IndexPosition end, char header[HEADER_SIZE + 1]) {
-  int size = sprintf(header, MAGIC "%016" PRIx64 " %016" PRIx64 " ", end.offset, end.checksum);
+  int size = sprintf(header, MAGIC "%c %016" PRIx64 " %016" PRIx64 " ",
+                     end.has_removals ? '2' : '1', end.offset, end.checksum);
   sprintf(header + size, "%016" PRIx64 "\n", fnv_add(FNV_START, header, size));
 }
 
@@ -46,13 +50,13 @@ static int write_header(int file, IndexPosition end) {
 }
 
 static int read_header(int file, IndexPosition *end) {
-  char header[HEADER_SIZE + 1] = {0}, expected[HEADER_SIZE + 1];
+  char header[HEADER_SIZE + 1] = {0}, expected[HEADER_SIZE + 1], version;
   struct stat status;
   if (pread(file, header, HEADER_SIZE, 0) < 0 || fstat(file, &status) != 0) return errno;
-  if (sscanf(header, MAGIC "%16" SCNx64 " %16" SCNx64, &end->offset, &end->checksum) != 2) {
-    return INDEX_DAMAGED;
-  }
+  const char *format = MAGIC "%c %16" SCNx64 " %16" SCNx64;
+  if (sscanf(header, format, &version, &end->offset, &end->checksum) != 3) return INDEX_DAMAGED;
 
+  end->has_removals = version == '2';
   format_header(*end, expected);
   if (memcmp(header, expected, HEADER_SIZE) != 0) return INDEX_DAMAGED;
   return HEADER_SIZE <= end->offset && end->offset <= (uint64_t)status.st_size ? 0 : INDEX_DAMAGED;
@@ -88,11 +92,16 @@ static void advance(IndexPosition *position, const char *bytes, size_t size) {
   position->checksum = fnv_add(position->checksum, bytes, size);
 }
 
-static int write_lines(FILE *stream, IndexPosition *end, const char *const *digests, size_t count) {
+// Writes a line for each text, which starts with `kind`.
+static int write_lines(FILE *stream, IndexPosition *end, const char *kind, const char *const *texts,
+                       size_t count) {
   for (size_t i = 0; i < count; i++) {
-    if (fputs(digests[i], stream) == EOF || fputc('\n', stream) == EOF) return errno;
-    advance(end, digests[i], strlen(digests[i]));
+    if (kind[0] && fputs(kind, stream) == EOF) return errno;
+    if (fputs(texts[i], stream) == EOF || fputc('\n', stream) == EOF) return errno;
+    advance(end, kind, strlen(kind));
+    advance(end, texts[i], strlen(texts[i]));
     advance(end, "\n", 1);
+    end->has_removals |= kind[0] == REMOVAL[0];
   }
 
   return 0;
@@ -149,7 +158,7 @@ int index_draft_begin(const char *path, IndexDraft **draft) {
 }
 
 int index_draft_write(IndexDraft *draft, const char *const *digests, size_t count) {
-  return write_lines(draft->stream, &draft->end, digests, count);
+  return write_lines(draft->stream, &draft->end, ADDITION, digests, count);
 }
 
 int index_draft_publish(IndexDraft *draft) {
@@ -166,16 +175,15 @@ void index_draft_close(IndexDraft *draft) {
   free(draft);
 }
 
-static int append_lines(FILE *stream, IndexPosition end, const char *const *digests, size_t count) {
-  // Drop whatever an append that crashed has left.
-  if (ftruncate(fileno(stream), end.offset) != 0) return errno;
-  if (fseeko(stream, end.offset, SEEK_SET) != 0) return errno;
-  int error = write_lines(stream, &end, digests, count);
-  return error ? error : commit(stream, end);
-}
+// The index's file, checked up to its end, and kept from everyone else until it's closed.
+typedef struct {
+  int folder;  // Locked.
+  FILE *stream;
+  IndexPosition end;
+} Writer;
 
-static int ignore(void *context, const char *digest) {
-  (void)context, (void)digest;
+static int ignore(void *context, const char *digest, bool is_stored) {
+  (void)context, (void)digest, (void)is_stored;
   return 0;
 }
 
@@ -185,40 +193,63 @@ static bool is_same_file(FILE *one, FILE *other) {
   return a.st_dev == b.st_dev && a.st_ino == b.st_ino;
 }
 
-// `checked` is the file that had the name a moment ago, which is known to be sound up to `sound`.
-static int append_in_folder(int folder, FILE *checked, IndexPosition sound,
-                            const char *const *digests, size_t count) {
-  FILE *stream;
+// `checked` is the file that had the name a moment ago, which is known to be sound up to writer->end.
+static int check_rest(Writer *writer, FILE *checked) {
   IndexPosition end;
-  int error = open_file(folder, O_RDWR, &stream, &end);
+  int error = open_file(writer->folder, O_RDWR, &writer->stream, &end);
   if (error) return error;
 
-  if (!is_same_file(stream, checked)) sound = index_file_start();
-  error = index_file_read(stream, &sound, end, ignore, NULL);
-  // Every append syncs the file's name, since whatever put it there may not have.
-  if (!error && fsync(folder) != 0) error = errno;
-  if (!error) error = append_lines(stream, end, digests, count);
-  fclose(stream);
+  if (!is_same_file(writer->stream, checked)) writer->end = index_file_start();
+  error = index_file_read(writer->stream, &writer->end, end, ignore, NULL);
+  if (error) fclose(writer->stream);
   return error;
 }
 
-int index_file_append(const char *path, const char *const *digests, size_t count) {
+static int writer_open(const char *path, Writer *writer) {
   FILE *checked;
-  IndexPosition sound = index_file_start(), end;
+  IndexPosition end;
   int error = index_file_open(path, &checked, &end);
   if (error) return error;
 
   // Most of the body is checked before taking the lock, so that lookups needn't wait for that.
-  int folder;
-  error = index_file_read(checked, &sound, end, ignore, NULL);
-  if (!error) error = lock_folder(path, LOCK_EX, &folder);
-  if (!error) {
-    error = append_in_folder(folder, checked, sound, digests, count);
-    close(folder);
-  }
-
+  *writer = (Writer){.end = index_file_start()};
+  error = index_file_read(checked, &writer->end, end, ignore, NULL);
+  if (!error) error = lock_folder(path, LOCK_EX, &writer->folder);
+  if (!error && (error = check_rest(writer, checked))) close(writer->folder);
   fclose(checked);
   return error;
+}
+
+static void writer_close(Writer *writer) {
+  fclose(writer->stream);
+  close(writer->folder);
+}
+
+static int writer_append(Writer *writer, const char *kind, const char *const *texts, size_t count) {
+  // Every append syncs the file's name, since whatever put it there may not have.
+  if (fsync(writer->folder) != 0) return errno;
+  // Drop whatever an append that crashed has left.
+  if (ftruncate(fileno(writer->stream), writer->end.offset) != 0) return errno;
+  if (fseeko(writer->stream, writer->end.offset, SEEK_SET) != 0) return errno;
+  int error = write_lines(writer->stream, &writer->end, kind, texts, count);
+  return error ? error : commit(writer->stream, writer->end);
+}
+
+static int append(const char *path, const char *kind, const char *const *digests, size_t count) {
+  Writer writer;
+  int error = writer_open(path, &writer);
+  if (error) return error;
+  error = writer_append(&writer, kind, digests, count);
+  writer_close(&writer);
+  return error;
+}
+
+int index_file_append(const char *path, const char *const *digests, size_t count) {
+  return append(path, ADDITION, digests, count);
+}
+
+int index_file_remove(const char *path, const char *const *digests, size_t count) {
+  return append(path, REMOVAL, digests, count);
 }
 
 int index_file_open_locked(const char *path, int *lock, FILE **stream, IndexPosition *end) {
@@ -234,8 +265,8 @@ int index_file_open(const char *path, FILE **stream, IndexPosition *end) {
   return error;
 }
 
-int index_file_read(FILE *stream, IndexPosition *position, IndexPosition end,
-                    int (*visit)(void *context, const char *digest), void *context) {
+int index_file_read(FILE *stream, IndexPosition *position, IndexPosition end, IndexVisitor *visit,
+                    void *context) {
   if (fseeko(stream, position->offset, SEEK_SET) != 0) return errno;
 
   char *line = NULL;
@@ -251,7 +282,9 @@ int index_file_read(FILE *stream, IndexPosition *position, IndexPosition end,
     IndexPosition next = *position;
     advance(&next, line, size);
     line[size - 1] = '\0';  // If this wasn't a newline, the checksum won't match.
-    error = visit(context, line);
+    bool is_removal = line[0] == REMOVAL[0];
+    next.has_removals |= is_removal;
+    error = visit(context, is_removal ? line + 1 : line, !is_removal);
     if (!error) *position = next;
   }
 

@@ -1,8 +1,11 @@
 // The index's file, which is named "digests" in the index's folder. It's text:
 //
-//   layer-index 1 END BODY_CHECKSUM HEADER_CHECKSUM
-//   sha256:...
-//   sha256:...
+//   layer-index VERSION END BODY_CHECKSUM HEADER_CHECKSUM
+//   sha256:...     This digest is stored.
+//   -sha256:...    This one was removed.
+//
+// The last line that names a digest decides. VERSION is 1, or 2 if the body has a removal. So a
+// release that would skip that line, and call the layer shared, refuses the file.
 //
 // The header has a fixed size, and its numbers are in hex. The body runs from there to the offset
 // END. An append syncs its lines before it moves END past them, so a crash leaves all of them or
@@ -11,6 +14,7 @@
 // A lost or altered line would make a stored layer look missing, so a file that doesn't match its
 // header is refused as a whole.
 #pragma once
+#include <stdbool.h>
 #include <stddef.h>
 #include <stdint.h>
 #include <stdio.h>
@@ -20,10 +24,11 @@ enum { INDEX_ABSENT = -1, INDEX_DAMAGED = -2, INDEX_EXISTS = -3, INDEX_NOT_A_DRA
 
 const char *index_strerror(int error);
 
-// A place in the file, with the checksum of the body up to it.
+// A place in the file, with what a header would say of the body up to it.
 typedef struct {
   uint64_t offset;
   uint64_t checksum;
+  bool has_removals;
 } IndexPosition;
 
 IndexPosition index_file_start(void);
@@ -49,13 +54,19 @@ void index_draft_close(IndexDraft *draft);
 // one. Several processes may append at once, and a repeat is written again.
 int index_file_append(const char *folder, const char *const *digests, size_t count);
 
+// Takes the digests out, in the same way. It writes a line even for one that isn't stored.
+int index_file_remove(const char *folder, const char *const *digests, size_t count);
+
 // Opens the file to read, and finds where its body ends now. The caller closes *stream.
 int index_file_open(const char *folder, FILE **stream, IndexPosition *end);
 
 // The same, but appends wait until the caller closes the descriptor *lock.
 int index_file_open_locked(const char *folder, int *lock, FILE **stream, IndexPosition *end);
 
+// Is told that a digest was added, or else removed. Returns 0 or an error.
+typedef int IndexVisitor(void *context, const char *digest, bool is_stored);
+
 // Passes each digest from *position up to `end` to `visit`, and moves *position past it. Stops if
 // `visit` returns an error. The digests are known to be intact only once this has returned 0.
-int index_file_read(FILE *stream, IndexPosition *position, IndexPosition end,
-                    int (*visit)(void *context, const char *digest), void *context);
+int index_file_read(FILE *stream, IndexPosition *position, IndexPosition end, IndexVisitor *visit,
+                    void *context);

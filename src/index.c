@@ -44,6 +44,10 @@ static StetOutcome index_add(Text folder, TextList digests, StetOutcome ok(void)
   return outcome_of(index_file_append(folder.data, c_strings(digests), digests.size), ok);
 }
 
+static StetOutcome index_remove(Text folder, TextList digests, StetOutcome ok(void)) {
+  return outcome_of(index_file_remove(folder.data, c_strings(digests), digests.size), ok);
+}
+
 static Index *index_Index_open(Text folder) {
   DigestIndex *index = digest_index_open(folder.data);
   if (!index) abort();

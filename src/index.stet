@@ -23,6 +23,10 @@ pub port DigestIndex {
   add(folder: grants.Writable, digests: [Digest]) keeps within forever
     -> ok | failed(glue.LibraryError)
 
+  // Takes all of the digests out, or none. Fails if the folder has no index.
+  remove(folder: grants.Writable, digests: [Digest]) keeps within forever
+    -> ok | failed(glue.LibraryError)
+
   // Reads nothing. The first lookup builds the index from its file.
   Index.open(folder: grants.Readable) -> Index
 

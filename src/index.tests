@@ -8,6 +8,10 @@ fn store(digests: [Digest]) {
   expect DigestIndex.add(grants.writable("store"), digests) is :ok
 }
 
+fn remove(digests: [Digest]) {
+  expect DigestIndex.remove(grants.writable("store"), digests) is :ok
+}
+
 fn open_store() -> Index { Index.open(grants.readable("store")) }
 
 fn which_are_stored(index: Index, digests: [Digest]) -> List<Bool> {
@@ -35,10 +39,20 @@ test "nothing is lost as the table grows" {
     == numbers.map(number => number % 2 == 0)
 }
 
-type Few = Int where 0 <= it < 40
-type Step = add(List<Few>) | look_up(List<Few>) | rebuild
+test "a removal hides no other digest, and lasts as the table grows" {
+  create_store()
+  numbers = List.filled_by(20_000, number => number)
+  store(numbers[..5000].map(number => digest(number)))
+  remove(numbers.filter(number => number % 3 == 0).map(number => digest(number)))
+  store(numbers[5000..].map(number => digest(number)))
+  expect which_are_stored(open_store(), numbers.map(number => digest(number)))
+    == numbers.map(number => number >= 5000 or number % 3 != 0)
+}
 
-test "the index agrees with a set, through additions and rebuilds" (steps: List<Step>) {
+type Few = Int where 0 <= it < 40
+type Step = add(List<Few>) | remove(List<Few>) | look_up(List<Few>) | rebuild
+
+test "the index agrees with a set, through changes and rebuilds" (steps: List<Step>) {
   create_store()
   var model = Set<Int>(), index = open_store()
   for step in steps {
@@ -46,6 +60,10 @@ test "the index agrees with a set, through additions and rebuilds" (steps: List<
       :add(numbers) => {
         store(numbers.map(number => digest(number)))
         for number in numbers { _ = model.add(number) }
+      }
+      :remove(numbers) => {
+        remove(numbers.map(number => digest(number)))
+        model.retain(number => not numbers.has(number))
       }
       :look_up(numbers) => {
         expect which_are_stored(index, numbers.map(number => digest(number)))

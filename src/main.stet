@@ -1,5 +1,6 @@
 // layerdiff create --into FOLDER [--count N] [FILE]
 // layerdiff add --into FOLDER [FILE]
+// layerdiff remove --into FOLDER [FILE]
 // layerdiff diff --index FOLDER [QUEUE]
 import cli
 import error
@@ -20,7 +21,8 @@ const batch_size = 4096
 // Says what image stacks share with a store of layers.
 type Command =
   | create(CreateOptions)  // make an index, from a list of all the layers that the store holds
-  | add(AddOptions)        // record that the store holds some layers
+  | add(ChangeOptions)     // record that the store holds some layers
+  | remove(ChangeOptions)  // take some layers out of the index, before they're deleted
   | diff(DiffOptions)      // compare each stack in a queue with the store
 
 type Count = Int where it >= 0, "can't be negative"
@@ -31,7 +33,7 @@ data CreateOptions {
   file: cli.File?,  // digests, one on each line (default: standard input)
 }
 
-data AddOptions {
+data ChangeOptions {
   into: cli.File,   // the index's folder
   file: cli.File?,  // digests, one on each line (default: standard input)
 }
@@ -48,14 +50,18 @@ CreateOptions is cli.Cli {
   into as "--into FOLDER", count as "--count N", file as "FILE"
 }
 
-AddOptions is cli.Cli { into as "--into FOLDER", file as "FILE" }
+ChangeOptions is cli.Cli { into as "--into FOLDER", file as "FILE" }
 DiffOptions is cli.Cli { index as "--index FOLDER", queue as "QUEUE" }
 
 // A list that has a digest on each line that isn't blank.
-type DigestList { lines: io.Reader, line_number: Int = 0 }
+type DigestList {
+  lines: io.Reader,
+  if_refused: Text,  // What a refusal means for the index, as in "nothing was added".
+  line_number: Int = 0,
+}
 
-fn DigestList.open(file: cli.File?) -> DigestList {
-  DigestList { lines: io.reader_or_stdin(file?.path()) }
+fn DigestList.open(file: cli.File?, if_refused: Str) -> DigestList {
+  DigestList { lines: io.reader_or_stdin(file?.path()), if_refused }
 }
 
 fn DigestList.next(edit self) -> Digest? {
@@ -67,11 +73,25 @@ fn DigestList.next(edit self) -> Digest? {
   while @lines.read_line() is some(line) {
     @line_number += 1
     if line.trim().is_empty() { continue }
-    return Digest.of(line.utf8_lossy())
-      else fail error.other("line {@line_number} isn't a digest, so nothing was added")
+    return Digest.of(line.utf8_lossy()) else fail @refusal("line {@line_number} isn't a digest")
   }
 
   none
+}
+
+fn DigestList.refusal(self, reason: Str) -> error.Error {
+  error.other("{system.unquoted_line(reason)}, so {system.unquoted_line(@if_refused)}")
+}
+
+fn DigestList.read_all(edit self) -> List<Digest> {
+  // No line is left out.
+  claim if succeeds {
+    DigestList.next returned none and result.size == digests_listed()
+  }
+
+  var digests = List<Digest>()
+  while @next() is some(digest) { digests.push(digest) }
+  digests
 }
 
 fn index_error(folder: cli.File, reason: Str) -> error.Error {
@@ -119,7 +139,7 @@ fn write_index(options: CreateOptions) {
   claim if succeeds { Draft.publish returned :ok and io.sync_parent returned _ }
 
   // The list is opened first, so that its name can't lead to the new draft.
-  var list = DigestList.open(options.file)
+  var list = DigestList.open(options.file, if_refused: "nothing was added")
   var draft = match Draft.begin(grants.writable(options.into.path())) {
     :ok(begun) => begun
     :failed(e) => fail index_error(options.into, e.message)
@@ -163,12 +183,12 @@ fn create(options: CreateOptions) {
   }
 }
 
-fn add(options: AddOptions) {
+fn add(options: ChangeOptions) {
   claim before DigestIndex.add { DigestList.next returned none }
   claim if succeeds { DigestIndex.add returned :ok and io.sync_parent returned _ }
 
-  var list = DigestList.open(options.file), added = List<Digest>()
-  while list.next() is some(digest) { added.push(digest) }
+  var list = DigestList.open(options.file, if_refused: "nothing was added")
+  added = list.read_all()
   folder = grants.writable(options.into.path())
   outcome = tasks.isolated(() => DigestIndex.add(folder, added)) catch tasks.StopReport(_) {
     fail error.other("the index crashed, so add these digests again")
@@ -176,6 +196,29 @@ fn add(options: AddOptions) {
 
   match outcome {
     :ok => io.sync_parent(options.into.path())  // The folder may just have been renamed into place.
+    :failed(e) => fail index_error(options.into, e.message)
+    :timed_out | :canceled | :malformed => fail NoAnswer {}
+  }
+}
+
+fn remove(options: ChangeOptions) {
+  claim before DigestIndex.remove(_, digests) {
+    DigestList.next returned none and digests.size == digests_listed()
+  }
+
+  claim if succeeds {
+    DigestIndex.remove returned :ok and io.sync_parent returned _
+  }
+
+  var list = DigestList.open(options.file, if_refused: "nothing was removed")
+  removed = list.read_all()
+  folder = grants.writable(options.into.path())
+  outcome = tasks.isolated(() => DigestIndex.remove(folder, removed)) catch tasks.StopReport(_) {
+    fail error.other("the index crashed, so remove these digests again")
+  }
+
+  match outcome {
+    :ok => io.sync_parent(options.into.path())
     :failed(e) => fail index_error(options.into, e.message)
     :timed_out | :canceled | :malformed => fail NoAnswer {}
   }
@@ -296,6 +339,10 @@ fn run(command: Command) -> u8 {
       add(options)
       0
     }
+    :remove(options) => {
+      remove(options)
+      0
+    }
     :diff(options) => if diff_queue(options) { 0 } else { 1 }
   }
 }
@@ -310,7 +357,7 @@ fn main() -> u8 {
     result == if diff_lines returned true { 0 } else if diff_lines returned false { 1 } else { 2 }
   }
 
-  // `create` and `add` exit with 0 only if the index said that it had saved the digests.
+  // A command that changes the index exits with 0 only if the index said that it had saved that.
   claim if result == 0 {
     not cli.read<Command> returned :create(_) or Draft.publish returned :ok
   }
@@ -319,9 +366,18 @@ fn main() -> u8 {
     not cli.read<Command> returned :add(_) or DigestIndex.add returned :ok
   }
 
+  claim if result == 0 {
+    not cli.read<Command> returned :remove(_) or DigestIndex.remove returned :ok
+  }
+
   // Nothing is saved from a list that wasn't read to its end, since the rest would look missing.
   claim before Draft.publish { io.Reader.read_line returned none }
   claim before DigestIndex.add { io.Reader.read_line returned none }
+  claim before DigestIndex.remove { io.Reader.read_line returned none }
+
+  // No other command adds a digest or removes one.
+  claim before DigestIndex.add { cli.read<Command> returned :add(_) }
+  claim before DigestIndex.remove { cli.read<Command> returned :remove(_) }
 
   // Only `write_index` makes an index, and it goes by the count on the command line.
   claim never uses Draft.publish except [write_index]

@@ -136,6 +136,45 @@ fn diff(queue: [Text]) -> CommandResult {
   run_command("diff --index store", input: queue.join("\n"))
 }
 
+fn list_of(numbers: [Size]) -> Text { numbers.map(number => "{digest(number)}\n").join("") }
+
+// Which of the layers from 0 to 9 a differ calls shared.
+fn shared_layers() -> List<Size> {
+  layers = List.filled_by(10, number => Size(number))
+  compared = diff([manifest("web", layers.map(layer => (layer, 1)))])
+  expect compared.exit_code == 0 and compared.stderr == ""
+  layers.filter(layer => compared.stdout.contains("shared {digest(layer)}"))
+}
+
+fn refusal(reason: Str) -> CommandResult {
+  CommandResult { exit_code: 2, stderr: "layerdiff: {reason}\n" }
+}
+
+test "a digest goes however often it was added, and a later add stores it again" with scenarios {
+  with_tool(() => {
+    store([1, 2, 2, 3])
+    expect run_command("add --into store", input: digest(2)) == CommandResult {}
+    expect run_command("remove --into store", input: "{digest(2)}\r\n\n{digest(4)}\n{digest(3)}")
+      == CommandResult {}
+    expect run_command("remove --into store", input: "") == CommandResult {}
+    expect shared_layers() == [1]
+
+    expect run_command("add --into store", input: list_of([2, 4])) == CommandResult {}
+    expect shared_layers() == [1, 2, 4]
+  })
+}
+
+test "remove takes nothing out if a line is bad, and doesn't start an index" with scenarios {
+  with_tool(() => {
+    expect run_command("remove --into store", input: digest(1))
+      == refusal("store: the folder has no index")
+    store([1, 2])
+    expect run_command("remove --into store", input: "{digest(1)}\n-{digest(2)}\n")
+      == refusal("line 2 isn't a digest, so nothing was removed")
+    expect shared_layers() == [1, 2]
+  })
+}
+
 test "a refused manifest doesn't hold up the rest of the queue" with scenarios {
   with_tool(() => {
     store([1])

@@ -10,7 +10,7 @@ from contextlib import contextmanager, suppress
 from pathlib import Path
 
 from harness import PROGRAM, Differ, add, create, index_process, is_waiting_for_lock, lines
-from harness import manifest, report, unknown_report, wait_for
+from harness import manifest, remove, report, unknown_report, wait_for
 
 # The last digest in the file is the one that an unfinished rebuild would call missing.
 COUNT = 1_000_000
@@ -123,6 +123,22 @@ def test_a_layer_that_is_stored_during_a_rebuild_is_not_missing():
             differ.expect(report(shared=STACK, missing=[]))
             differ.finish(0)
             shutil.rmtree("changing")
+
+
+def test_a_layer_that_is_taken_out_during_a_rebuild_is_not_shared():
+    for take_out in [lambda: remove("changing", [FIRST])]:
+        shutil.copytree("store", "changing")
+        differ = Differ("changing")
+        differ.send(STACK)
+        with paused_rebuild(differ):
+            take_out()
+        differ.expect(report([LAST], [ABSENT, FIRST]))
+
+        crash_index(differ.process)
+        differ.send(STACK)
+        differ.expect(report([LAST], [ABSENT, FIRST]))
+        differ.finish(0)
+        shutil.rmtree("changing")
 
 
 def test_an_index_that_keeps_crashing_costs_one_stack():
@@ -283,6 +299,7 @@ create("store", range(FIRST, LAST + 1))
 test_crashes_between_stacks()
 test_crashes_during_rebuilds()
 test_a_layer_that_is_stored_during_a_rebuild_is_not_missing()
+test_a_layer_that_is_taken_out_during_a_rebuild_is_not_shared()
 test_an_index_that_keeps_crashing_costs_one_stack()
 test_crashes_during_the_first_build_do_not_end_the_run()
 test_a_kill_as_the_program_loads_takes_nothing_from_the_queue()

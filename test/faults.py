@@ -74,6 +74,10 @@ def append(folder, numbers):
     return C.index_file_append(bytes(folder), *c_digests(numbers))
 
 
+def remove(folder, numbers):
+    return C.index_file_remove(bytes(folder), *c_digests(numbers))
+
+
 @contextmanager
 def open_index(folder):
     index = ctypes.c_void_p(C.digest_index_open(bytes(folder)))
@@ -198,6 +202,24 @@ def test_an_add_is_all_or_nothing_and_lasts_once_it_has_succeeded():
         assert run.during <= {first, first | second} | run.after, run.during
 
 
+def test_a_removal_is_all_or_nothing_and_lasts_once_it_has_succeeded():
+    first, gone, later = frozenset(range(1, 17)), frozenset(range(5, 21)), frozenset([25])
+    for failing in itertools.count():
+        disk = Disk()
+        assert create_on(disk, first).result == 0
+
+        run = Run(disk, lambda: remove(disk.folder, gone), failing)
+        assert run.during | run.after <= {first, first - gone}, (run.calls, run.during, run.after)
+        assert (run.result != 0) == run.was_failed, run.calls
+        if not run.was_failed:
+            assert run.after == {first - gone}, run.after
+            return
+
+        run = add_on(disk, later)
+        assert run.result == 0 and run.after in [{first | later}, {first - gone | later}], run.after
+        assert run.during <= {first, first - gone} | run.after, run.during
+
+
 def test_a_new_index_is_whole_or_absent_and_lasts_once_it_was_created():
     first, second = frozenset(range(1, 17)), frozenset([17])
     for failing in itertools.count():
@@ -296,7 +318,12 @@ class Store:
     def add(self):
         assert append(self.folder, [self.next_layer()]) == 0
 
-    def replace(self):
+    def remove(self):
+        layer = min(self.layers)
+        self.layers.remove(layer)
+        assert remove(self.folder, [layer]) == 0
+
+    def swap_file(self):
         other = new_folder()
         assert create(other, [self.next_layer(), *self.layers]) == 0
         os.rename(other / "digests", self.folder / "digests")
@@ -322,7 +349,7 @@ def look_up_while_writing(index, store, write_at):
 def test_an_answer_has_all_that_was_stored_before_it_was_given():
     def check(earlier_change, writes):
         """Returns how many chances to write there were."""
-        store = Store([1, 2])
+        store = Store([1, 2, 3, 4])
         with open_index(store.folder) as index:
             if earlier_change:
                 assert look_up(index) == store.layers
@@ -336,10 +363,10 @@ def test_an_answer_has_all_that_was_stored_before_it_was_given():
             answer, chances = look_up_while_writing(index, store, write_at)
         assert answer == store.layers, (earlier_change, chances, answer, store.layers)
         # Nor may a rebuild, which is long, keep writers out.
-        assert chances.count(b"getline") >= (1 if earlier_change == Store.add else 2), chances
+        assert chances.count(b"getline") >= (1 if earlier_change in [Store.add, Store.remove] else 2), chances
         return len(chances)
 
-    changes = [Store.add, Store.replace]
+    changes = [Store.add, Store.remove, Store.swap_file]
     for earlier_change in [None, *changes]:
         for first in range(check(earlier_change, lambda chance: None)):
             for one, other in itertools.product(changes, repeat=2):
@@ -371,6 +398,7 @@ def test_a_rebuild_that_runs_out_of_memory_or_cannot_read_gives_no_answers():
 
 
 test_an_add_is_all_or_nothing_and_lasts_once_it_has_succeeded()
+test_a_removal_is_all_or_nothing_and_lasts_once_it_has_succeeded()
 test_a_new_index_is_whole_or_absent_and_lasts_once_it_was_created()
 test_no_draft_that_was_cut_off_gets_in_the_way()
 test_add_notices_what_changes_while_it_checks_the_file()

@@ -26,11 +26,15 @@ def add(folder, numbers):
     subprocess.run([PROGRAM, "add", "--into", folder], input=lines(numbers), text=True, check=True)
 
 
+def remove(folder, numbers):
+    subprocess.run([PROGRAM, "remove", "--into", folder], input=lines(numbers), text=True, check=True)
+
+
 def refusal(command, folder, numbers):
-    """Runs `create` or `add`, which has to fail, and returns what it said."""
+    """Runs a command that has to fail, and returns what it said."""
     arguments = [PROGRAM, command, "--into", folder]
     done = subprocess.run(arguments, input=lines(numbers), text=True, capture_output=True)
-    assert done.returncode == 2, done
+    assert (done.returncode, done.stdout) == (2, ""), done
     return done.stderr
 
 

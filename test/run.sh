@@ -49,6 +49,12 @@ digests 3 | expect_exit 0 "$PROGRAM" add --into store
 digests 1 2 3 > expected
 tail -n +2 store/digests | diff expected -
 
+# A removal changes the version, so that an older release refuses the file and doesn't skip it.
+expect_exit 0 "$PROGRAM" create --into cleaned first
+digests 2 | expect_exit 0 "$PROGRAM" remove --into cleaned
+{ echo 'layer-index 2 000000000000011a 5df89a507e4d56fc 1a50641a0cbc465e'; digests 1 2; echo "-$(digests 2)"; } |
+  diff - cleaned/digests
+
 # A file that has lost its contents isn't taken for a new index.
 mkdir emptied
 : > emptied/digests
