@@ -19,6 +19,7 @@
 // What a line of the body starts with. A digest starts with a letter or a digit.
 #define ADDITION ""
 #define REMOVAL "-"
+#define MARK "#mark "
 
 // The version is one digit, and the other three numbers 16. Each has a space or a newline after it.
 enum { HEADER_SIZE = sizeof MAGIC - 1 + 2 + 3 * 17 };
@@ -92,6 +93,35 @@ static void advance(IndexPosition *position, const char *bytes, size_t size) {
   position->checksum = fnv_add(position->checksum, bytes, size);
 }
 
+// As index_file_read, but for every kind of line. *position is at the line's start during `visit`.
+static int read_lines(FILE *stream, IndexPosition *position, IndexPosition end,
+                      int (*visit)(void *context, const char *line), void *context) {
+  if (fseeko(stream, position->offset, SEEK_SET) != 0) return errno;
+
+  char *line = NULL;
+  size_t capacity = 0;
+  int error = 0;
+  while (!error && position->offset < end.offset) {
+    ssize_t size = getline(&line, &capacity, stream);
+    if (size < 0) {
+      error = feof(stream) ? INDEX_DAMAGED : errno;
+      break;
+    }
+
+    IndexPosition next = *position;
+    advance(&next, line, size);
+    line[size - 1] = '\0';  // If this wasn't a newline, the checksum won't match.
+    next.has_removals |= line[0] == REMOVAL[0];
+    error = visit(context, line);
+    if (!error) *position = next;
+  }
+
+  free(line);
+  if (error) return error;
+  bool is_intact = position->offset == end.offset && position->checksum == end.checksum;
+  return is_intact ? 0 : INDEX_DAMAGED;
+}
+
 // Writes a line for each text, which starts with `kind`.
 static int write_lines(FILE *stream, IndexPosition *end, const char *kind, const char *const *texts,
                        size_t count) {
@@ -105,6 +135,12 @@ static int write_lines(FILE *stream, IndexPosition *end, const char *kind, const
   }
 
   return 0;
+}
+
+static int write_mark(FILE *stream, IndexPosition *end, const char *kind, uint64_t number) {
+  char digits[21];
+  sprintf(digits, "%" PRIu64, number);
+  return write_lines(stream, end, kind, &(const char *){digits}, 1);
 }
 
 // Makes the lines up to `end` part of the body.
@@ -180,10 +216,12 @@ typedef struct {
   int folder;  // Locked.
   FILE *stream;
   IndexPosition end;
+  uint64_t newest_mark;  // 0 if there's none.
 } Writer;
 
-static int ignore(void *context, const char *digest, bool is_stored) {
-  (void)context, (void)digest, (void)is_stored;
+static int note_mark(void *context, const char *line) {
+  Writer *writer = context;
+  if (line[0] == MARK[0]) sscanf(line, MARK "%" SCNu64, &writer->newest_mark);
   return 0;
 }
 
@@ -199,8 +237,11 @@ static int check_rest(Writer *writer, FILE *checked) {
   int error = open_file(writer->folder, O_RDWR, &writer->stream, &end);
   if (error) return error;
 
-  if (!is_same_file(writer->stream, checked)) writer->end = index_file_start();
-  error = index_file_read(writer->stream, &writer->end, end, ignore, NULL);
+  if (!is_same_file(writer->stream, checked)) {
+    *writer = (Writer){.folder = writer->folder, .stream = writer->stream, .end = index_file_start()};
+  }
+
+  error = read_lines(writer->stream, &writer->end, end, note_mark, writer);
   if (error) fclose(writer->stream);
   return error;
 }
@@ -213,7 +254,7 @@ static int writer_open(const char *path, Writer *writer) {
 
   // Most of the body is checked before taking the lock, so that lookups needn't wait for that.
   *writer = (Writer){.end = index_file_start()};
-  error = index_file_read(checked, &writer->end, end, ignore, NULL);
+  error = read_lines(checked, &writer->end, end, note_mark, writer);
   if (!error) error = lock_folder(path, LOCK_EX, &writer->folder);
   if (!error && (error = check_rest(writer, checked))) close(writer->folder);
   fclose(checked);
@@ -225,21 +266,22 @@ static void writer_close(Writer *writer) {
   close(writer->folder);
 }
 
-static int writer_append(Writer *writer, const char *kind, const char *const *texts, size_t count) {
+static int begin_append(Writer *writer) {
   // Every append syncs the file's name, since whatever put it there may not have.
   if (fsync(writer->folder) != 0) return errno;
   // Drop whatever an append that crashed has left.
   if (ftruncate(fileno(writer->stream), writer->end.offset) != 0) return errno;
-  if (fseeko(writer->stream, writer->end.offset, SEEK_SET) != 0) return errno;
-  int error = write_lines(writer->stream, &writer->end, kind, texts, count);
-  return error ? error : commit(writer->stream, writer->end);
+  return fseeko(writer->stream, writer->end.offset, SEEK_SET) == 0 ? 0 : errno;
 }
 
 static int append(const char *path, const char *kind, const char *const *digests, size_t count) {
   Writer writer;
   int error = writer_open(path, &writer);
   if (error) return error;
-  error = writer_append(&writer, kind, digests, count);
+
+  error = begin_append(&writer);
+  if (!error) error = write_lines(writer.stream, &writer.end, kind, digests, count);
+  if (!error) error = commit(writer.stream, writer.end);
   writer_close(&writer);
   return error;
 }
@@ -250,6 +292,19 @@ int index_file_append(const char *path, const char *const *digests, size_t count
 
 int index_file_remove(const char *path, const char *const *digests, size_t count) {
   return append(path, REMOVAL, digests, count);
+}
+
+int index_file_mark(const char *path, uint64_t *number) {
+  Writer writer;
+  int error = writer_open(path, &writer);
+  if (error) return error;
+
+  *number = writer.newest_mark + 1;
+  error = begin_append(&writer);
+  if (!error) error = write_mark(writer.stream, &writer.end, MARK, *number);
+  if (!error) error = commit(writer.stream, writer.end);
+  writer_close(&writer);
+  return error;
 }
 
 int index_file_open_locked(const char *path, int *lock, FILE **stream, IndexPosition *end) {
@@ -265,31 +320,19 @@ int index_file_open(const char *path, FILE **stream, IndexPosition *end) {
   return error;
 }
 
+typedef struct {
+  IndexVisitor *visit;
+  void *context;
+} DigestReader;
+
+static int visit_digest(void *context, const char *line) {
+  DigestReader *reader = context;
+  if (line[0] == MARK[0]) return 0;
+  bool is_removal = line[0] == REMOVAL[0];
+  return reader->visit(reader->context, is_removal ? line + 1 : line, !is_removal);
+}
+
 int index_file_read(FILE *stream, IndexPosition *position, IndexPosition end, IndexVisitor *visit,
                     void *context) {
-  if (fseeko(stream, position->offset, SEEK_SET) != 0) return errno;
-
-  char *line = NULL;
-  size_t capacity = 0;
-  int error = 0;
-  while (!error && position->offset < end.offset) {
-    ssize_t size = getline(&line, &capacity, stream);
-    if (size < 0) {
-      error = feof(stream) ? INDEX_DAMAGED : errno;
-      break;
-    }
-
-    IndexPosition next = *position;
-    advance(&next, line, size);
-    line[size - 1] = '\0';  // If this wasn't a newline, the checksum won't match.
-    bool is_removal = line[0] == REMOVAL[0];
-    next.has_removals |= is_removal;
-    error = visit(context, is_removal ? line + 1 : line, !is_removal);
-    if (!error) *position = next;
-  }
-
-  free(line);
-  if (error) return error;
-  bool is_intact = position->offset == end.offset && position->checksum == end.checksum;
-  return is_intact ? 0 : INDEX_DAMAGED;
+  return read_lines(stream, position, end, visit_digest, &(DigestReader){visit, context});
 }

@@ -3,6 +3,7 @@
 //   layer-index VERSION END BODY_CHECKSUM HEADER_CHECKSUM
 //   sha256:...     This digest is stored.
 //   -sha256:...    This one was removed.
+//   #mark 3        The lines below came after this mark.
 //
 // The last line that names a digest decides. VERSION is 1, or 2 if the body has a removal. So a
 // release that would skip that line, and call the layer shared, refuses the file.
@@ -56,6 +57,9 @@ int index_file_append(const char *folder, const char *const *digests, size_t cou
 
 // Takes the digests out, in the same way. It writes a line even for one that isn't stored.
 int index_file_remove(const char *folder, const char *const *digests, size_t count);
+
+// Appends the index's next mark in the same way, and gives its number. The first is 1.
+int index_file_mark(const char *folder, uint64_t *number);
 
 // Opens the file to read, and finds where its body ends now. The caller closes *stream.
 int index_file_open(const char *folder, FILE **stream, IndexPosition *end);

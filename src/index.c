@@ -48,6 +48,12 @@ static StetOutcome index_remove(Text folder, TextList digests, StetOutcome ok(vo
   return outcome_of(index_file_remove(folder.data, c_strings(digests), digests.size), ok);
 }
 
+static StetOutcome index_mark(Text folder, StetOutcome ok(int64_t result)) {
+  uint64_t number;
+  int error = index_file_mark(folder.data, &number);
+  return error ? stet_fail("%s", index_strerror(error)) : ok(number);
+}
+
 static Index *index_Index_open(Text folder) {
   DigestIndex *index = digest_index_open(folder.data);
   if (!index) abort();

@@ -5,6 +5,9 @@ import ./digests { Digest }
 
 pub data Answer { digest: Digest, is_stored: Bool }
 
+// A moment in an index's history. Its first mark is 1, and each later one is one more.
+pub type Mark = Int where it >= 1
+
 pub foreign type Index
 
 // An index that's still being written. If it's dropped, it leaves nothing behind.
@@ -26,6 +29,9 @@ pub port DigestIndex {
   // Takes all of the digests out, or none. Fails if the folder has no index.
   remove(folder: grants.Writable, digests: [Digest]) keeps within forever
     -> ok | failed(glue.LibraryError)
+
+  // Records the index's next mark. Fails if the folder has no index.
+  mark(folder: grants.Writable) keeps within forever -> ok(Mark) | failed(glue.LibraryError)
 
   // Reads nothing. The first lookup builds the index from its file.
   Index.open(folder: grants.Readable) -> Index

@@ -1,6 +1,7 @@
 // layerdiff create --into FOLDER [--count N] [FILE]
 // layerdiff add --into FOLDER [FILE]
 // layerdiff remove --into FOLDER [FILE]
+// layerdiff mark --into FOLDER
 // layerdiff diff --index FOLDER [QUEUE]
 import cli
 import error
@@ -23,6 +24,7 @@ type Command =
   | create(CreateOptions)  // make an index, from a list of all the layers that the store holds
   | add(ChangeOptions)     // record that the store holds some layers
   | remove(ChangeOptions)  // take some layers out of the index, before they're deleted
+  | mark(MarkOptions)      // print a number for `replace`, just before the store is listed
   | diff(DiffOptions)      // compare each stack in a queue with the store
 
 type Count = Int where it >= 0, "can't be negative"
@@ -38,6 +40,10 @@ data ChangeOptions {
   file: cli.File?,  // digests, one on each line (default: standard input)
 }
 
+data MarkOptions {
+  into: cli.File,  // the index's folder
+}
+
 data DiffOptions {
   index: cli.File,   // the index's folder
   queue: cli.File?,  // manifests in JSON, one on each line (default: standard input)
@@ -51,6 +57,7 @@ CreateOptions is cli.Cli {
 }
 
 ChangeOptions is cli.Cli { into as "--into FOLDER", file as "FILE" }
+MarkOptions is cli.Cli { into as "--into FOLDER" }
 DiffOptions is cli.Cli { index as "--index FOLDER", queue as "QUEUE" }
 
 // A list that has a digest on each line that isn't blank.
@@ -224,6 +231,32 @@ fn remove(options: ChangeOptions) {
   }
 }
 
+fn mark(options: MarkOptions) {
+  // It makes one mark, and prints just its number, once that's saved.
+  claim DigestIndex.mark.calls.size <= 1
+  claim before io.write_stdout {
+    DigestIndex.mark returned :ok(_) and io.sync_parent returned _
+  }
+
+  claim if succeeds {
+    any DigestIndex.mark returned :ok(number) { io.printed() == "{number}\n".bytes }
+  }
+
+  folder = grants.writable(options.into.path())
+  outcome = tasks.isolated(() => DigestIndex.mark(folder)) catch tasks.StopReport(_) {
+    fail error.other("the index crashed, so mark it again")
+  }
+
+  match outcome {
+    :ok(number) => {
+      io.sync_parent(options.into.path())
+      io.write_stdout("{number}\n")
+    }
+    :failed(e) => fail index_error(options.into, e.message)
+    :timed_out | :canceled | :malformed => fail NoAnswer {}
+  }
+}
+
 fn warn(line_number: Int, problem: Str) {
   Log.line("layerdiff: line {line_number}: {system.unquoted_line(problem)}")
 }
@@ -343,6 +376,10 @@ fn run(command: Command) -> u8 {
       remove(options)
       0
     }
+    :mark(options) => {
+      mark(options)
+      0
+    }
     :diff(options) => if diff_queue(options) { 0 } else { 1 }
   }
 }
@@ -370,6 +407,10 @@ fn main() -> u8 {
     not cli.read<Command> returned :remove(_) or DigestIndex.remove returned :ok
   }
 
+  claim if result == 0 {
+    not cli.read<Command> returned :mark(_) or DigestIndex.mark returned :ok(_)
+  }
+
   // Nothing is saved from a list that wasn't read to its end, since the rest would look missing.
   claim before Draft.publish { io.Reader.read_line returned none }
   claim before DigestIndex.add { io.Reader.read_line returned none }
@@ -385,7 +426,10 @@ fn main() -> u8 {
     any cli.read<Command> returned :create(given) { given.count == options.count }
   }
 
-  claim never uses Stdout except [diff_lines, cli.read, cli.report]
+  // Only `diff` and `mark` print, and neither prints for the other.
+  claim never uses Stdout except [diff_lines, mark, cli.read, cli.report]
+  claim before mark { cli.read<Command> returned :mark(_) }
+  claim before diff_lines { cli.read<Command> returned :diff(_) }
 
   command = cli.read<Command>("layerdiff") catch e { return cli.report(e) }
   run(command) catch e { io.report(2, "layerdiff: {e}") }

@@ -175,6 +175,21 @@ test "remove takes nothing out if a line is bad, and doesn't start an index" wit
   })
 }
 
+fn expect_mark(number: Int) {
+  expect run_command("mark --into store") == CommandResult { stdout: "{number}\n" }
+}
+
+test "marks count up from 1, change no report, and don't start an index" with scenarios {
+  with_tool(() => {
+    expect run_command("mark --into store") == refusal("store: the folder has no index")
+    store([1, 2])
+    expect_mark(1)
+    expect run_command("add --into store", input: digest(3)) == CommandResult {}
+    for number in 2..=11 { expect_mark(number) }
+    expect shared_layers() == [1, 2, 3]
+  })
+}
+
 test "a refused manifest doesn't hold up the rest of the queue" with scenarios {
   with_tool(() => {
     store([1])

@@ -78,6 +78,12 @@ def remove(folder, numbers):
     return C.index_file_remove(bytes(folder), *c_digests(numbers))
 
 
+def mark(folder):
+    """Returns the mark's number, or None after an error."""
+    number = ctypes.c_uint64()
+    return None if C.index_file_mark(bytes(folder), ctypes.byref(number)) else number.value
+
+
 @contextmanager
 def open_index(folder):
     index = ctypes.c_void_p(C.digest_index_open(bytes(folder)))
@@ -98,12 +104,16 @@ def new_folder():
     return Path(tempfile.mkdtemp(dir="."))
 
 
-@cache
-def rebuilt_from(contents):
+def folder_with(contents):
     folder = new_folder()
     if contents is not None:
         (folder / "digests").write_bytes(contents)
-    with open_index(folder) as index:
+    return folder
+
+
+@cache
+def rebuilt_from(contents):
+    with open_index(folder_with(contents)) as index:
         return look_up(index)
 
 
@@ -168,6 +178,7 @@ class Run:
         with watching(before_call):
             self.result = work()
 
+        self.files = cuts | disk.after_power_cut()
         # What a rebuild could find, after a power cut during the work or just after it.
         self.during = {rebuilt_from(contents) for contents in cuts}
         self.after = {rebuilt_from(contents) for contents in disk.after_power_cut()}
@@ -218,6 +229,22 @@ def test_a_removal_is_all_or_nothing_and_lasts_once_it_has_succeeded():
         run = add_on(disk, later)
         assert run.result == 0 and run.after in [{first | later}, {first - gone | later}], run.after
         assert run.during <= {first, first - gone} | run.after, run.during
+
+
+def test_a_mark_changes_no_layer_and_its_number_is_never_given_again():
+    layers = frozenset(range(1, 7))  # The second mark's line is then in two sectors.
+    for failing in itertools.count():
+        disk = Disk()
+        assert create_on(disk, layers).result == 0
+        assert Run(disk, lambda: mark(disk.folder)).result == 1
+
+        run = Run(disk, lambda: mark(disk.folder), failing)
+        assert run.during | run.after == {layers}, (run.calls, run.during, run.after)
+        assert {mark(folder_with(contents)) for contents in run.files} <= {2, 3}, run.calls
+        assert run.result == (None if run.was_failed else 2), run.calls
+        if not run.was_failed:
+            assert {mark(folder_with(contents)) for contents in disk.after_power_cut()} == {3}
+            return
 
 
 def test_a_new_index_is_whole_or_absent_and_lasts_once_it_was_created():
@@ -399,6 +426,7 @@ def test_a_rebuild_that_runs_out_of_memory_or_cannot_read_gives_no_answers():
 
 test_an_add_is_all_or_nothing_and_lasts_once_it_has_succeeded()
 test_a_removal_is_all_or_nothing_and_lasts_once_it_has_succeeded()
+test_a_mark_changes_no_layer_and_its_number_is_never_given_again()
 test_a_new_index_is_whole_or_absent_and_lasts_once_it_was_created()
 test_no_draft_that_was_cut_off_gets_in_the_way()
 test_add_notices_what_changes_while_it_checks_the_file()

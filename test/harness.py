@@ -30,6 +30,10 @@ def remove(folder, numbers):
     subprocess.run([PROGRAM, "remove", "--into", folder], input=lines(numbers), text=True, check=True)
 
 
+def mark(folder):
+    return int(subprocess.check_output([PROGRAM, "mark", "--into", folder]))
+
+
 def refusal(command, folder, numbers):
     """Runs a command that has to fail, and returns what it said."""
     arguments = [PROGRAM, command, "--into", folder]

@@ -5,7 +5,7 @@ import shutil
 from concurrent.futures import ThreadPoolExecutor
 from pathlib import Path
 
-from harness import Differ, add, create, refusal, report, unknown_report
+from harness import Differ, add, create, mark, refusal, report, unknown_report
 
 
 def test_layers_added_by_several_writers_at_once_are_seen():
@@ -22,6 +22,12 @@ def test_layers_added_by_several_writers_at_once_are_seen():
             differ.send([*batch, 0])
             differ.expect(report(batch, [0]))
     differ.finish(0)
+
+
+def test_marks_that_are_made_at_once_all_differ():
+    create("marked", range(10_000))
+    with ThreadPoolExecutor(8) as markers:
+        assert sorted(markers.map(mark, ["marked"] * 40)) == list(range(1, 41))
 
 
 def test_a_replaced_file_is_read_afresh():
@@ -137,6 +143,7 @@ def test_add_does_not_hide_that_the_index_was_lost():
 
 test_add_does_not_hide_that_the_index_was_lost()
 test_layers_added_by_several_writers_at_once_are_seen()
+test_marks_that_are_made_at_once_all_differ()
 test_a_replaced_file_is_read_afresh()
 test_a_folder_that_is_renamed_into_place_is_read_afresh()
 test_a_moved_link_never_gives_the_old_folders_answers()
