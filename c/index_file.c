@@ -7,6 +7,7 @@
 #include <stdlib.h>
 #include <string.h>
 #include <sys/file.h>
+#include <sys/random.h>
 #include <sys/stat.h>
 #include <unistd.h>
 
@@ -20,6 +21,7 @@
 #define ADDITION ""
 #define REMOVAL "-"
 #define MARK "#mark "
+#define USED_MARK "#used "
 
 // The version is one digit, and the other three numbers 16. Each has a space or a newline after it.
 enum { HEADER_SIZE = sizeof MAGIC - 1 + 2 + 3 * 17 };
@@ -31,6 +33,9 @@ const char *index_strerror(int error) {
   if (error == INDEX_DAMAGED) return "the index's file is damaged";
   if (error == INDEX_EXISTS) return "the folder already has an index";
   if (error == INDEX_NOT_A_DRAFT) return "another file has the name " DRAFT_NAME ", so move it away";
+  if (error == INDEX_WRONG_MARK) return "that isn't the index's newest mark";
+  if (error == INDEX_USED_MARK) return "a replacement has already used up that mark";
+  if (error == INDEX_SWAPPED) return "another index has taken the place of the one with that mark";
   return strerror(error);
 }
 
@@ -149,79 +154,27 @@ static int commit(FILE *stream, IndexPosition end) {
   return write_header(fileno(stream), end);
 }
 
-struct IndexDraft {
-  int folder;  // Locked for as long as the draft lasts.
-  FILE *stream;
-  IndexPosition end;
-};
-
-// A draft that was cut off is empty, or starts with its header or with the gap that's left for it.
-// Any other file with its name is someone else's, and may be their list of digests.
-static int remove_old_draft(int folder) {
-  int file = openat(folder, DRAFT_NAME, O_RDONLY | O_NOFOLLOW | O_NONBLOCK | O_CLOEXEC);
-  if (file < 0) return errno == ENOENT ? 0 : errno == ELOOP ? INDEX_NOT_A_DRAFT : errno;
-  char start[sizeof MAGIC] = {0};
-  int error = pread(file, start, sizeof start - 1, 0) < 0 ? errno : 0;
-  close(file);
-  if (error) return error;
-
-  if (start[0] != '\0' && strcmp(start, MAGIC) != 0) return INDEX_NOT_A_DRAFT;
-  return unlinkat(folder, DRAFT_NAME, 0) == 0 ? 0 : errno;
-}
-
-static int open_draft(int folder, FILE **stream) {
-  struct stat status;
-  if (fstatat(folder, FILE_NAME, &status, AT_SYMLINK_NOFOLLOW) == 0) return INDEX_EXISTS;
-  int error = errno == ENOENT ? remove_old_draft(folder) : errno;
-  if (error) return error;
-
-  int file = openat(folder, DRAFT_NAME, O_WRONLY | O_CREAT | O_EXCL | O_CLOEXEC, 0666);
-  if (file < 0) return errno;
-  if (lseek(file, HEADER_SIZE, SEEK_SET) >= 0 && (*stream = fdopen(file, "w"))) return 0;
-  error = errno;
-  close(file);
-  return error;
-}
-
-int index_draft_begin(const char *path, IndexDraft **draft) {
-  IndexDraft begun = {.end = index_file_start()};
-  if (!(*draft = malloc(sizeof **draft))) return ENOMEM;
-  int error = lock_folder(path, LOCK_EX, &begun.folder);
-  if (!error && (error = open_draft(begun.folder, &begun.stream))) close(begun.folder);
-  if (error) free(*draft);
-  else **draft = begun;
-  return error;
-}
-
-int index_draft_write(IndexDraft *draft, const char *const *digests, size_t count) {
-  return write_lines(draft->stream, &draft->end, ADDITION, digests, count);
-}
-
-int index_draft_publish(IndexDraft *draft) {
-  int error = commit(draft->stream, draft->end);
-  if (error) return error;
-  if (renameat(draft->folder, DRAFT_NAME, draft->folder, FILE_NAME) != 0) return errno;
-  return fsync(draft->folder) == 0 ? 0 : errno;
-}
-
-void index_draft_close(IndexDraft *draft) {
-  fclose(draft->stream);
-  unlinkat(draft->folder, DRAFT_NAME, 0);  // It's gone already if it was published.
-  close(draft->folder);
-  free(draft);
-}
+typedef struct {
+  uint64_t number;  // 0 if there has been no mark.
+  bool is_used;
+  IndexPosition line;
+} Mark;
 
 // The index's file, checked up to its end, and kept from everyone else until it's closed.
 typedef struct {
   int folder;  // Locked.
   FILE *stream;
   IndexPosition end;
-  uint64_t newest_mark;  // 0 if there's none.
+  Mark newest;
 } Writer;
 
 static int note_mark(void *context, const char *line) {
   Writer *writer = context;
-  if (line[0] == MARK[0]) sscanf(line, MARK "%" SCNu64, &writer->newest_mark);
+  if (line[0] != MARK[0]) return 0;
+  Mark *mark = &writer->newest;
+  mark->line = writer->end;
+  mark->is_used = sscanf(line, USED_MARK "%" SCNu64, &mark->number) == 1;
+  if (!mark->is_used) sscanf(line, MARK "%" SCNu64, &mark->number);
   return 0;
 }
 
@@ -238,7 +191,8 @@ static int check_rest(Writer *writer, FILE *checked) {
   if (error) return error;
 
   if (!is_same_file(writer->stream, checked)) {
-    *writer = (Writer){.folder = writer->folder, .stream = writer->stream, .end = index_file_start()};
+    writer->end = index_file_start();
+    writer->newest = (Mark){0};
   }
 
   error = read_lines(writer->stream, &writer->end, end, note_mark, writer);
@@ -299,7 +253,7 @@ int index_file_mark(const char *path, uint64_t *number) {
   int error = writer_open(path, &writer);
   if (error) return error;
 
-  *number = writer.newest_mark + 1;
+  *number = writer.newest.number + 1;
   error = begin_append(&writer);
   if (!error) error = write_mark(writer.stream, &writer.end, MARK, *number);
   if (!error) error = commit(writer.stream, writer.end);
@@ -335,4 +289,141 @@ static int visit_digest(void *context, const char *line) {
 int index_file_read(FILE *stream, IndexPosition *position, IndexPosition end, IndexVisitor *visit,
                     void *context) {
   return read_lines(stream, position, end, visit_digest, &(DigestReader){visit, context});
+}
+
+struct IndexDraft {
+  int folder;  // Locked for as long as the draft lasts, unless it's a replacement.
+  char name[sizeof DRAFT_NAME + 17];
+  FILE *stream;
+  IndexPosition end;
+
+  // Only a replacement has these.
+  char *path;
+  FILE *replaced;  // Kept open, so that no other file can be taken for it.
+  uint64_t since;
+};
+
+// A draft that was cut off is empty, or starts with its header or with the gap that's left for it.
+// Any other file with its name is someone else's, and may be their list of digests.
+static int remove_old_draft(int folder) {
+  int file = openat(folder, DRAFT_NAME, O_RDONLY | O_NOFOLLOW | O_NONBLOCK | O_CLOEXEC);
+  if (file < 0) return errno == ENOENT ? 0 : errno == ELOOP ? INDEX_NOT_A_DRAFT : errno;
+  char start[sizeof MAGIC] = {0};
+  int error = pread(file, start, sizeof start - 1, 0) < 0 ? errno : 0;
+  close(file);
+  if (error) return error;
+
+  if (start[0] != '\0' && strcmp(start, MAGIC) != 0) return INDEX_NOT_A_DRAFT;
+  return unlinkat(folder, DRAFT_NAME, 0) == 0 ? 0 : errno;
+}
+
+static int create_draft_file(IndexDraft *draft, mode_t mode) {
+  int file = openat(draft->folder, draft->name, O_WRONLY | O_CREAT | O_EXCL | O_CLOEXEC, mode);
+  if (file < 0) return errno;
+  if (lseek(file, HEADER_SIZE, SEEK_SET) >= 0 && (draft->stream = fdopen(file, "w"))) return 0;
+  int error = errno;
+  close(file);
+  return error;
+}
+
+static int open_first_draft(IndexDraft *draft) {
+  struct stat status;
+  if (fstatat(draft->folder, FILE_NAME, &status, AT_SYMLINK_NOFOLLOW) == 0) return INDEX_EXISTS;
+  int error = errno == ENOENT ? remove_old_draft(draft->folder) : errno;
+  return error ? error : create_draft_file(draft, 0666);
+}
+
+int index_draft_begin(const char *path, IndexDraft **draft) {
+  IndexDraft begun = {.name = DRAFT_NAME, .end = index_file_start()};
+  if (!(*draft = malloc(sizeof **draft))) return ENOMEM;
+  int error = lock_folder(path, LOCK_EX, &begun.folder);
+  if (!error && (error = open_first_draft(&begun))) close(begun.folder);
+  if (error) free(*draft);
+  else **draft = begun;
+  return error;
+}
+
+static int check_mark(Mark newest, uint64_t since) {
+  if (newest.number == 0 || newest.number != since) return INDEX_WRONG_MARK;
+  return newest.is_used ? INDEX_USED_MARK : 0;
+}
+
+// Each replacement has a name of its own, since several may run at once.
+static int open_replacement(IndexDraft *draft) {
+  uint64_t random;
+  if (getentropy(&random, sizeof random) != 0) return errno;
+  sprintf(draft->name, DRAFT_NAME ".%016" PRIx64, random);
+  return create_draft_file(draft, 0666);
+}
+
+int index_draft_begin_replacement(const char *path, uint64_t since, IndexDraft **result) {
+  Writer old;
+  int error = writer_open(path, &old);
+  if (error) return error;
+  IndexDraft *draft = calloc(1, sizeof *draft);
+  if (!draft) {
+    writer_close(&old);
+    return ENOMEM;
+  }
+
+  // The draft takes over the folder and the old file, and lets go of the lock.
+  *draft = (IndexDraft){.folder = old.folder, .end = index_file_start(), .path = strdup(path),
+                        .replaced = old.stream, .since = since};
+  error = draft->path ? check_mark(old.newest, since) : ENOMEM;
+  if (!error) error = open_replacement(draft);
+  if (!error && flock(draft->folder, LOCK_UN) != 0) error = errno;
+  if (error) index_draft_close(draft);
+  else *result = draft;
+  return error;
+}
+
+int index_draft_write(IndexDraft *draft, const char *const *digests, size_t count) {
+  return write_lines(draft->stream, &draft->end, ADDITION, digests, count);
+}
+
+// The caller holds the folder's lock.
+static int put_in_place(IndexDraft *draft, int folder) {
+  int error = commit(draft->stream, draft->end);
+  if (error) return error;
+  if (renameat(draft->folder, draft->name, folder, FILE_NAME) != 0) return errno;
+  return fsync(folder) == 0 ? 0 : errno;
+}
+
+static int copy_change(void *context, const char *digest, bool is_stored) {
+  IndexDraft *draft = context;
+  return write_lines(draft->stream, &draft->end, is_stored ? ADDITION : REMOVAL, &digest, 1);
+}
+
+// The changes go below the list, so they overrule it. The lock is held from before they're copied
+// until the old file is gone, so none can come between.
+static int publish_replacement(IndexDraft *draft) {
+  // The list may be long, so it's synced before anyone has to wait.
+  if (fflush(draft->stream) != 0 || fsync(fileno(draft->stream)) != 0) return errno;
+  Writer old;
+  int error = writer_open(draft->path, &old);
+  if (error) return error;
+
+  error = check_mark(old.newest, draft->since);
+  if (!error && !is_same_file(old.stream, draft->replaced)) error = INDEX_SWAPPED;
+  if (!error) error = write_mark(draft->stream, &draft->end, USED_MARK, draft->since);
+  if (!error) error = index_file_read(old.stream, &old.newest.line, old.end, copy_change, draft);
+  if (!error) error = put_in_place(draft, old.folder);
+  writer_close(&old);
+  return error;
+}
+
+int index_draft_publish(IndexDraft *draft) {
+  return draft->replaced ? publish_replacement(draft) : put_in_place(draft, draft->folder);
+}
+
+void index_draft_close(IndexDraft *draft) {
+  if (draft->stream) {
+    fclose(draft->stream);
+    unlinkat(draft->folder, draft->name, 0);  // It's gone already if it was published.
+  }
+
+  close(draft->folder);
+  if (draft->replaced) fclose(draft->replaced);
+  free(draft->path);
+  free(draft);
 }

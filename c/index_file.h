@@ -4,6 +4,7 @@
 //   sha256:...     This digest is stored.
 //   -sha256:...    This one was removed.
 //   #mark 3        The lines below came after this mark.
+//   #used 3        The same, but the lines above are the list that replaced the index since it.
 //
 // The last line that names a digest decides. VERSION is 1, or 2 if the body has a removal. So a
 // release that would skip that line, and call the layer shared, refuses the file.
@@ -21,7 +22,15 @@
 #include <stdio.h>
 
 // The index's functions return 0, an errno value, or one of these.
-enum { INDEX_ABSENT = -1, INDEX_DAMAGED = -2, INDEX_EXISTS = -3, INDEX_NOT_A_DRAFT = -4 };
+enum {
+  INDEX_ABSENT = -1,
+  INDEX_DAMAGED = -2,
+  INDEX_EXISTS = -3,
+  INDEX_NOT_A_DRAFT = -4,
+  INDEX_WRONG_MARK = -5,
+  INDEX_USED_MARK = -6,
+  INDEX_SWAPPED = -7,
+};
 
 const char *index_strerror(int error);
 
@@ -34,17 +43,23 @@ typedef struct {
 
 IndexPosition index_file_start(void);
 
-// A new file, which gets its name only once it has all of its digests. Appends and lookups wait
-// until it's closed. After an error from any call on it, all that's left to do is to close it.
+// A new file, which gets its name only once it has all of its digests. After an error from any
+// call on it, all that's left to do is to close it.
 typedef struct IndexDraft IndexDraft;
 
 // Fails if the folder has an index's file, even a damaged one, or if the draft's name,
-// "digests.new", is taken by anything but an earlier draft.
+// "digests.new", is taken by anything but an earlier draft. Appends and lookups wait until it's
+// closed.
 int index_draft_begin(const char *folder, IndexDraft **draft);
+
+// Begins a draft that's to replace the folder's index, which stays in use meanwhile. Fails unless
+// that's sound, and `since` is its newest mark and isn't used up.
+int index_draft_begin_replacement(const char *folder, uint64_t since, IndexDraft **draft);
 
 int index_draft_write(IndexDraft *draft, const char *const *digests, size_t count);
 
-// Makes the draft the folder's index, durably.
+// Makes the draft the folder's index, durably. A replacement checks the index and the mark again,
+// and takes over every change since the mark.
 int index_draft_publish(IndexDraft *draft);
 
 // Frees the draft, and removes its file unless it was published.

@@ -28,6 +28,12 @@ static StetOutcome index_Draft_begin(Text folder, StetOutcome ok(Draft *result))
   return error ? stet_fail("%s", index_strerror(error)) : ok((Draft *)draft);
 }
 
+static StetOutcome index_Draft_begin_replacement(Text folder, int64_t since, StetOutcome ok(Draft *result)) {
+  IndexDraft *draft;
+  int error = index_draft_begin_replacement(folder.data, since, &draft);
+  return error ? stet_fail("%s", index_strerror(error)) : ok((Draft *)draft);
+}
+
 static void index_free_Draft(Draft *self) { index_draft_close((IndexDraft *)self); }
 
 static StetOutcome index_Draft_write(Draft *self, TextList digests, StetOutcome ok(void)) {

@@ -14,12 +14,18 @@ pub foreign type Index
 pub foreign type Draft
 
 pub port DigestIndex {
-  // Fails if the folder has an index. Additions and lookups wait for as long as the draft lasts.
+  // Fails if the folder has an index. Changes and lookups wait for as long as the draft lasts.
   Draft.begin(folder: grants.Writable) within forever -> ok(Draft) | failed(glue.LibraryError)
+
+  // Fails unless `since` is the index's newest mark, and isn't used up. Nothing waits for the
+  // draft.
+  Draft.begin_replacement(folder: grants.Writable, since: Mark) within forever
+    -> ok(Draft) | failed(glue.LibraryError)
 
   Draft.write(edit self, digests: [Digest]) within forever -> ok | failed(glue.LibraryError)
 
-  // Makes the draft the folder's index, all at once.
+  // Makes the draft the folder's index, all at once. A replacement keeps every change since its
+  // mark, and uses the mark up. It fails if the mark has been overtaken or used up meanwhile.
   Draft.publish(take self) keeps within forever -> ok | failed(glue.LibraryError)
 
   // Adds all of the digests or none. Fails if the folder has no index.

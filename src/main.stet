@@ -2,6 +2,7 @@
 // layerdiff add --into FOLDER [FILE]
 // layerdiff remove --into FOLDER [FILE]
 // layerdiff mark --into FOLDER
+// layerdiff replace --into FOLDER --since MARK [--count N] [FILE]
 // layerdiff diff --index FOLDER [QUEUE]
 import cli
 import error
@@ -11,21 +12,22 @@ import system
 import tasks
 import ./diffs
 import ./digests { Digest }
-import ./index { DigestIndex, Draft, Index }
+import ./index { DigestIndex, Draft, Index, Mark }
 import ./lookups
 import ./manifests
 import ./queues { Queue }
 
-// How many digests `create` holds in memory.
+// How many digests `create` or `replace` holds in memory.
 const batch_size = 4096
 
 // Says what image stacks share with a store of layers.
 type Command =
-  | create(CreateOptions)  // make an index, from a list of all the layers that the store holds
-  | add(ChangeOptions)     // record that the store holds some layers
-  | remove(ChangeOptions)  // take some layers out of the index, before they're deleted
-  | mark(MarkOptions)      // print a number for `replace`, just before the store is listed
-  | diff(DiffOptions)      // compare each stack in a queue with the store
+  | create(CreateOptions)    // make an index, from a list of all the layers that the store holds
+  | add(ChangeOptions)       // record that the store holds some layers
+  | remove(ChangeOptions)    // take some layers out of the index, before they're deleted
+  | mark(MarkOptions)        // print a number for `replace`, just before the store is listed
+  | replace(ReplaceOptions)  // renew the index from a list that was begun after a mark
+  | diff(DiffOptions)        // compare each stack in a queue with the store
 
 type Count = Int where it >= 0, "can't be negative"
 
@@ -44,6 +46,13 @@ data MarkOptions {
   into: cli.File,  // the index's folder
 }
 
+data ReplaceOptions {
+  into: cli.File,   // the index's folder
+  since: Text,      // the number that `mark` printed before the list was begun
+  count: Count?,    // how many digests the list must have (without it, at least one)
+  file: cli.File?,  // digests, one on each line (default: standard input)
+}
+
 data DiffOptions {
   index: cli.File,   // the index's folder
   queue: cli.File?,  // manifests in JSON, one on each line (default: standard input)
@@ -58,6 +67,11 @@ CreateOptions is cli.Cli {
 
 ChangeOptions is cli.Cli { into as "--into FOLDER", file as "FILE" }
 MarkOptions is cli.Cli { into as "--into FOLDER" }
+
+ReplaceOptions is cli.Cli {
+  into as "--into FOLDER", since as "--since MARK", count as "--count N", file as "FILE"
+}
+
 DiffOptions is cli.Cli { index as "--index FOLDER", queue as "QUEUE" }
 
 // A list that has a digest on each line that isn't blank.
@@ -105,10 +119,10 @@ fn index_error(folder: cli.File, reason: Str) -> error.Error {
   error.other("{folder}: {system.unquoted_line(reason)}")
 }
 
-fn write_batch(edit draft: Draft, batch: [Digest], options: CreateOptions) {
+fn write_batch(edit draft: Draft, batch: [Digest], into: cli.File) {
   match draft.write(batch) {
     :ok => {}
-    :failed(e) => fail index_error(options.into, e.message)
+    :failed(e) => fail index_error(into, e.message)
     :timed_out | :canceled | :malformed => fail NoAnswer {}
   }
 }
@@ -129,8 +143,31 @@ fn check_length(length: Int, count: Count?) {
   }
 }
 
+fn begin_draft(folder: grants.Writable, into: cli.File, since: Mark?) -> Draft {
+  match since {
+    none => match Draft.begin(folder) {
+      :ok(draft) => draft
+      :failed(e) => fail index_error(into, e.message)
+      :timed_out | :canceled | :malformed => fail NoAnswer {}
+    }
+    some(mark) => match Draft.begin_replacement(folder, mark) {
+      :ok(draft) => draft
+      :failed(e) => fail index_error(into, e.message)
+      :timed_out | :canceled | :malformed => fail NoAnswer {}
+    }
+  }
+}
+
 // No differ sees the index until it has the whole list, since it would call the rest missing.
-fn write_index(options: CreateOptions) {
+// With a mark, this replaces the folder's index, and without one it starts it. The caller grants
+// `into` as `folder`, since only there can the limits tell which option it came from.
+fn write_index(
+  folder: grants.Writable,
+  into: cli.File,
+  file: cli.File?,
+  count: Count?,
+  since: Mark?,
+) {
   claim before Draft.publish {
     DigestList.next returned none and every Draft.write returned outcome { outcome is :ok }
   }
@@ -140,18 +177,17 @@ fn write_index(options: CreateOptions) {
 
   // A new index has as many digests as `--count` says, and isn't empty unless that says so.
   claim before Draft.publish {
-    if options.count is some(count) { digests_written() == count } else { digests_written() > 0 }
+    if count is some(given) { digests_written() == given } else { digests_written() > 0 }
   }
 
+  claim before Draft.begin { since is none }
+  claim before Draft.begin_replacement(_, mark) { since == mark }
   claim if succeeds { Draft.publish returned :ok and io.sync_parent returned _ }
 
   // The list is opened first, so that its name can't lead to the new draft.
-  var list = DigestList.open(options.file, if_refused: "nothing was added")
-  var draft = match Draft.begin(grants.writable(options.into.path())) {
-    :ok(begun) => begun
-    :failed(e) => fail index_error(options.into, e.message)
-    :timed_out | :canceled | :malformed => fail NoAnswer {}
-  }
+  var list =
+    DigestList.open(file, if since is none { "nothing was added" } else { "nothing was replaced" })
+  var draft = begin_draft(folder, into, since)
 
   var batch = List<Digest>(), length = 0
   while list.next() is some(digest) {
@@ -160,16 +196,16 @@ fn write_index(options: CreateOptions) {
     length += 1
     batch.push(digest)
     if batch.size == batch_size {
-      write_batch(edit draft, batch, options)
+      write_batch(edit draft, batch, into)
       batch.clear()
     }
   }
 
-  check_length(length, options.count)
-  write_batch(edit draft, batch, options)
+  check_length(length, count)
+  write_batch(edit draft, batch, into)
   match draft.publish() {
-    :ok => io.sync_parent(options.into.path())  // The folder may be new.
-    :failed(e) => fail index_error(options.into, e.message)
+    :ok => io.sync_parent(into.path())  // The folder may be new.
+    :failed(e) => fail index_error(into, e.message)
     :timed_out | :canceled | :malformed => fail NoAnswer {}
   }
 }
@@ -185,8 +221,25 @@ spec fn digests_listed() -> Int {
 spec fn digests_written() -> Int { Draft.write.calls.sum(call => call.args.digests.size) }
 
 fn create(options: CreateOptions) {
-  tasks.isolated(() => write_index(options)) catch tasks.StopReport(_) {
+  folder = grants.writable(options.into.path())
+  tasks.isolated(
+    () => write_index(folder, options.into, options.file, options.count, none)
+  ) catch tasks.StopReport(_) {
     fail error.other("the index crashed, so create it again")
+  }
+}
+
+// std/cli would refuse a number that's too large for an Int without saying that it's no mark.
+fn parse_mark(text: Str) -> Mark? { Mark.of(try text.to_int()) }
+
+fn replace_index(options: ReplaceOptions) {
+  since =
+    parse_mark(options.since) else fail error.other("--since isn't a number that `mark` prints")
+  folder = grants.writable(options.into.path())
+  tasks.isolated(
+    () => write_index(folder, options.into, options.file, options.count, since)
+  ) catch tasks.StopReport(_) {
+    fail error.other("the index crashed, so replace it again")
   }
 }
 
@@ -380,6 +433,10 @@ fn run(command: Command) -> u8 {
       mark(options)
       0
     }
+    :replace(options) => {
+      replace_index(options)
+      0
+    }
     :diff(options) => if diff_queue(options) { 0 } else { 1 }
   }
 }
@@ -411,6 +468,10 @@ fn main() -> u8 {
     not cli.read<Command> returned :mark(_) or DigestIndex.mark returned :ok(_)
   }
 
+  claim if result == 0 {
+    not cli.read<Command> returned :replace(_) or Draft.publish returned :ok
+  }
+
   // Nothing is saved from a list that wasn't read to its end, since the rest would look missing.
   claim before Draft.publish { io.Reader.read_line returned none }
   claim before DigestIndex.add { io.Reader.read_line returned none }
@@ -420,10 +481,16 @@ fn main() -> u8 {
   claim before DigestIndex.add { cli.read<Command> returned :add(_) }
   claim before DigestIndex.remove { cli.read<Command> returned :remove(_) }
 
-  // Only `write_index` makes an index, and it goes by the count on the command line.
+  // Only `write_index` makes an index, and it goes by the count and the mark on the command line.
+  // So only `create` starts one, and only `replace` replaces one.
   claim never uses Draft.publish except [write_index]
-  claim before write_index(options) {
-    any cli.read<Command> returned :create(given) { given.count == options.count }
+  claim before write_index(_, _, _, count, since) {
+    match since {
+      none => any cli.read<Command> returned :create(given) { given.count == count }
+      some(mark) => any cli.read<Command> returned :replace(given) {
+        given.count == count and given.since.to_int() == mark
+      }
+    }
   }
 
   // Only `diff` and `mark` print, and neither prints for the other.

@@ -190,6 +190,105 @@ test "marks count up from 1, change no report, and don't start an index" with sc
   })
 }
 
+test "a replacement keeps the changes since its mark, and uses the mark up" with scenarios {
+  (a, b, c, d, e, f) = (digest(10), digest(11), digest(12), digest(13), digest(14), digest(15))
+  (one, two) = (digest(1), digest(2))
+  stack = [
+    manifest("web", [
+      (10, 1),
+      (11, 2),
+      (12, 4),
+      (13, 8),
+      (14, 16),
+      (15, 32),
+      (1, 64),
+      (2, 128),
+      (12, 4),
+    ]),
+  ]
+
+  with_tool(() => {
+    store([10, 11, 12, 12, 13, 2])
+    write_file("list", "{c}\n{e}\n\n{one}\n{one}\n{two}\n")
+    expect_mark(1)
+    expect run_command("remove --into store", input: "{c}\n{e}\n\n{d}\n") == CommandResult {}
+    expect run_command("add --into store", input: "{d}\n{a}\n{f}\n") == CommandResult {}
+    expect diff(stack) == CommandResult {
+      stdout: """
+        stack web
+          shared {a}
+          shared {b}
+          shared {d}
+          shared {f}
+          shared {two}
+          missing {c} 4
+          missing {e} 16
+          missing {one} 64
+          bytes to copy: 84
+
+        """,
+    }
+
+    expect run_command("replace --into store --since 1 --count 5 list") == CommandResult {}
+    expect run_command("replace --into store --since 1", input: "{b}\n")
+      == refusal("store: a replacement has already used up that mark")
+    expect diff(stack) == CommandResult {
+      stdout: """
+        stack web
+          shared {a}
+          shared {d}
+          shared {f}
+          shared {one}
+          shared {two}
+          missing {b} 2
+          missing {c} 4
+          missing {e} 16
+          bytes to copy: 22
+
+        """,
+    }
+
+    expect_mark(2)
+  })
+}
+
+test "replace takes no number but the newest mark" with scenarios {
+  since = each("1", "3", "0", "-1", "2.0", "18446744073709551618", "x")
+  with_tool(() => {
+    store([1])
+    expect_mark(1)
+    expect_mark(2)
+    refused = run_command("replace --into store --since {since}", input: digest(2))
+    expect refused.exit_code == 2 and refused.stdout == "" and refused.stderr.contains("mark")
+    expect shared_layers() == [1]
+    expect run_command("replace --into store --since 2", input: digest(2)) == CommandResult {}
+    expect shared_layers() == [2]
+  })
+}
+
+test "replace needs an index and a mark, and a bad list doesn't use the mark up" with scenarios {
+  command = "replace --into store --since 1"
+  with_tool(() => {
+    expect run_command(command, input: digest(2)) == refusal("store: the folder has no index")
+    store([1])
+    expect run_command(command, input: digest(2))
+      == refusal("store: that isn't the index's newest mark")
+
+    expect_mark(1)
+    expect run_command("add --into store", input: digest(3)) == CommandResult {}
+    expect run_command(command, input: "{digest(2)}\n#mark 2\n")
+      == refusal("line 2 isn't a digest, so nothing was replaced")
+    expect run_command("{command} --count 2", input: digest(2))
+      == refusal("the list's length is 1 but --count is 2, so no index was made")
+    expect run_command(command, input: "\n")
+      == refusal("the list has no digests, so no index was made (an empty store takes --count 0)")
+    expect shared_layers() == [1, 3]
+
+    expect run_command("{command} --count 0", input: "") == CommandResult {}
+    expect shared_layers() == [3]
+  })
+}
+
 test "a refused manifest doesn't hold up the rest of the queue" with scenarios {
   with_tool(() => {
     store([1])

@@ -55,6 +55,27 @@ digests 2 | expect_exit 0 "$PROGRAM" remove --into cleaned
 { echo 'layer-index 2 000000000000011a 5df89a507e4d56fc 1a50641a0cbc465e'; digests 1 2; echo "-$(digests 2)"; } |
   diff - cleaned/digests
 
+# A replacement has its list and the changes since its mark, and nothing from before that.
+expect_exit 0 "$PROGRAM" mark --into cleaned
+digests 4 | expect_exit 0 "$PROGRAM" add --into cleaned
+{ digests 1 2; echo "-$(digests 2)"; echo '#mark 1'; digests 4; } > expected
+tail -n +2 cleaned/digests | diff expected -
+digests 3 | expect_exit 0 "$PROGRAM" replace --into cleaned --since 1
+{ digests 3; echo '#used 1'; digests 4; } > expected
+tail -n +2 cleaned/digests | diff expected -
+test "$(ls cleaned)" = digests
+
+# An index from before there were marks, here with an append that never finished, takes every command.
+mkdir early
+{
+  echo 'layer-index 1 00000000000001f1 231c23b53cbc7c41 57637ad017765fc5'
+  for letter in a b c c d 2; do echo "sha256:$(printf '%064d' 0 | tr 0 $letter)"; done
+  echo '#mark 7'
+} > early/digests
+test "$("$PROGRAM" mark --into early)" = 1
+expect_exit 0 "$PROGRAM" remove --into early first
+expect_exit 0 "$PROGRAM" replace --into early --since 1 first
+
 # A file that has lost its contents isn't taken for a new index.
 mkdir emptied
 : > emptied/digests
