@@ -74,6 +74,91 @@ test "the index agrees with a set, through changes and rebuilds" (steps: List<St
   }
 }
 
+type Handful = Int where 0 <= it < 6
+
+type Event =
+  | add(List<Handful>)
+  | remove(List<Handful>)
+  | mark
+  | begin(List<Handful>)  // Starts a replacement from this list, with the newest mark.
+  | finish                // Finishes the replacement that has been waiting the longest.
+  | rebuild
+
+type Replacement { draft: Draft, since: Int, listed: List<Handful> }
+
+// The ticket's rules for marks and replacements, with no file.
+type Model {
+  stored: Set<Int> = Set(),
+  named_since_mark: Set<Int> = Set(),
+  newest_mark: Int = 0,
+  is_mark_good: Bool = false,
+}
+
+fn Model.change(edit self, numbers: [Handful], is_stored: Bool) {
+  for number in numbers {
+    _ = @named_since_mark.add(number)
+    if is_stored { _ = @stored.add(number) } else { _ = @stored.swap_remove(number) }
+  }
+}
+
+fn Model.replace(edit self, since: Int, listed: [Handful]) -> Bool {
+  if since != @newest_mark or not @is_mark_good { return false }
+  @is_mark_good = false
+  @stored = @stored.intersection(@named_since_mark)
+  for number in listed {
+    if not @named_since_mark.has(number) { _ = @stored.add(number) }
+  }
+
+  true
+}
+
+test "the index agrees with a model, through marks and overlapping replacements" (
+  events: List<Event>,
+) {
+  create_store()
+  folder = grants.writable("store")
+  layers = List.filled_by(6, number => number)
+  var model = Model {}, index = open_store(), waiting = Deque<Replacement>()
+  opening: List<Event> = [:add([0, 1, 2]), :mark, :begin([2, 3, 4])]
+  for event in opening + events + [:finish] {
+    match event {
+      :add(numbers) => {
+        store(numbers.map(number => digest(number)))
+        model.change(numbers, is_stored: true)
+      }
+      :remove(numbers) => {
+        remove(numbers.map(number => digest(number)))
+        model.change(numbers, is_stored: false)
+      }
+      :mark => {
+        model = Model {
+          stored: model.stored,
+          newest_mark: model.newest_mark + 1,
+          is_mark_good: true,
+        }
+
+        expect DigestIndex.mark(folder) == :ok(model.newest_mark)
+      }
+      :begin(listed) => {
+        begun = Draft.begin_replacement(folder, model.newest_mark)
+        expect (begun is :ok(_)) == model.is_mark_good
+        :ok(draft) = take begun else continue
+        var replacement = Replacement { draft, since: model.newest_mark, listed }
+        expect replacement.draft.write(listed.map(number => digest(number))) is :ok
+        waiting.push_back(replacement)
+      }
+      :finish => {
+        Replacement { draft, since, listed } = waiting.pop_front() else continue
+        expect (draft.publish() is :ok) == model.replace(since, listed)
+      }
+      :rebuild => index = open_store()
+    }
+
+    expect which_are_stored(index, layers.map(number => digest(number)))
+      == layers.map(number => model.stored.has(number))
+  }
+}
+
 test "tasks that share an index each find what they've added" {
   create_store()
   store(List.filled_by(4900, number => digest(100 + number)))

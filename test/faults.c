@@ -17,6 +17,10 @@ int (*before_call)(const char *name, int file);
     return failure;                                              \
   }
 
+// faults.py has its own model of what a sync keeps, so it needn't wait for the real disk.
+static int skip_sync(int file) { return (void)file, 0; }
+#define __real_fsync skip_sync
+
 WRAP(void *, calloc, (size_t count, size_t size), (count, size), -1, NULL)
 WRAP(void *, realloc, (void *old, size_t size), (old, size), -1, NULL)
 WRAP(int, flock, (int file, int kind), (file, kind), file, -1)

@@ -17,7 +17,7 @@ from pathlib import Path
 from harness import add, digest
 
 SECTOR = 512
-INDEX_ABSENT, INDEX_DAMAGED = -1, -2
+INDEX_ABSENT, INDEX_DAMAGED, INDEX_WRONG_MARK, INDEX_USED_MARK = -1, -2, -5, -6
 LAYERS = range(1, 31)
 
 Hook = ctypes.CFUNCTYPE(ctypes.c_int, ctypes.c_char_p, ctypes.c_int)
@@ -61,13 +61,21 @@ def c_digests(numbers):
     return (ctypes.c_char_p * len(texts))(*texts), ctypes.c_size_t(len(texts))
 
 
-def create(folder, numbers):
+def write_draft(numbers, begin, *arguments):
     draft = ctypes.c_void_p()
-    error = C.index_draft_begin(bytes(folder), ctypes.byref(draft))
+    error = begin(*arguments, ctypes.byref(draft))
     if not error:
         error = C.index_draft_write(draft, *c_digests(numbers)) or C.index_draft_publish(draft)
         C.index_draft_close(draft)
     return error
+
+
+def create(folder, numbers):
+    return write_draft(numbers, C.index_draft_begin, bytes(folder))
+
+
+def replace(folder, since, numbers):
+    return write_draft(numbers, C.index_draft_begin_replacement, bytes(folder), ctypes.c_uint64(since))
 
 
 def append(folder, numbers):
@@ -132,6 +140,7 @@ class Disk:
     def __init__(self):
         self.folder = new_folder()
         self.synced_contents = {}  # By inode.
+        self.last_contents = {}
         self.synced_inode = None  # The file that was named "digests" when the folder was synced.
 
     def inode(self):
@@ -139,7 +148,9 @@ class Disk:
         return file.stat().st_ino if file.exists() else None
 
     def contents(self):
-        return {file.stat().st_ino: file.read_bytes() for file in self.folder.iterdir()}
+        """A file that has been replaced keeps what it last had, since a cut can bring it back."""
+        self.last_contents |= {file.stat().st_ino: file.read_bytes() for file in self.folder.iterdir()}
+        return self.last_contents
 
     def sync(self, descriptor):
         inode = os.fstat(descriptor).st_ino
@@ -263,6 +274,31 @@ def test_a_new_index_is_whole_or_absent_and_lasts_once_it_was_created():
         assert (run.result, run.after) in [(INDEX_ABSENT, {INDEX_ABSENT}), (0, {first | second})]
 
 
+def test_a_replacement_is_all_or_nothing_and_uses_its_mark_only_if_it_takes_effect():
+    listed = [2, 3, *range(10, 20)]
+    before, after = frozenset([1, 3, 4]), frozenset([3, 4, *range(10, 20)])
+    for failing in itertools.count():
+        disk = Disk()
+        assert create_on(disk, [1, 2, 3]).result == 0
+        assert Run(disk, lambda: mark(disk.folder)).result == 1
+        assert Run(disk, lambda: remove(disk.folder, [2]) or append(disk.folder, [4])).result == 0
+
+        run = Run(disk, lambda: replace(disk.folder, 1, listed), failing)
+        assert (run.result != 0) == run.was_failed, run.calls
+        assert os.listdir(disk.folder) == ["digests"], run.calls
+        for contents in run.files:
+            outcome = rebuilt_from(contents), replace(folder_with(contents), 1, listed)
+            assert outcome in [(before, 0), (after, INDEX_USED_MARK)], (run.calls, outcome)
+            assert mark(folder_with(contents)) == 2, run.calls
+        if not run.was_failed:
+            assert (run.during, run.after) == ({before, after}, {after}), (run.during, run.after)
+            return
+
+        # It may have failed with the file in place, and a cut mustn't then undo a later removal.
+        run = Run(disk, lambda: remove(disk.folder, [3]))
+        assert run.result == 0 and run.after in [{before - {3}}, {after - {3}}], run.after
+
+
 def test_no_draft_that_was_cut_off_gets_in_the_way():
     folder, drafts = new_folder(), set()
 
@@ -350,19 +386,25 @@ class Store:
         self.layers.remove(layer)
         assert remove(self.folder, [layer]) == 0
 
+    def replace(self):
+        oldest = min(self.layers)
+        self.next_layer()
+        self.layers.remove(oldest)
+        assert replace(self.folder, mark(self.folder), self.layers) == 0
+
     def swap_file(self):
         other = new_folder()
         assert create(other, [self.next_layer(), *self.layers]) == 0
         os.rename(other / "digests", self.folder / "digests")
 
 
-def look_up_while_writing(index, store, write_at):
+def while_writing(work, folder, write_at):
     """Before each call that a writer could get ahead of, runs write_at(how many such came earlier)."""
     chances, is_writing = [], False
 
     def before_call(name, _descriptor):
         nonlocal is_writing
-        if not is_writing and can_lock(store.folder):
+        if not is_writing and can_lock(folder):
             is_writing = True
             write_at(len(chances))
             is_writing = False
@@ -370,7 +412,7 @@ def look_up_while_writing(index, store, write_at):
         return 0
 
     with watching(before_call):
-        return look_up(index), chances
+        return work(), chances
 
 
 def test_an_answer_has_all_that_was_stored_before_it_was_given():
@@ -387,19 +429,53 @@ def test_an_answer_has_all_that_was_stored_before_it_was_given():
                 if write := writes(chance):
                     write(store)
 
-            answer, chances = look_up_while_writing(index, store, write_at)
+            answer, chances = while_writing(lambda: look_up(index), store.folder, write_at)
         assert answer == store.layers, (earlier_change, chances, answer, store.layers)
         # Nor may a rebuild, which is long, keep writers out.
         assert chances.count(b"getline") >= (1 if earlier_change in [Store.add, Store.remove] else 2), chances
         return len(chances)
 
-    changes = [Store.add, Store.remove, Store.swap_file]
+    changes = [Store.add, Store.remove, Store.replace, Store.swap_file]
     for earlier_change in [None, *changes]:
         for first in range(check(earlier_change, lambda chance: None)):
             for one, other in itertools.product(changes, repeat=2):
                 for second in range(first + 1, check(earlier_change, {first: one}.get)):
                     check(earlier_change, {first: one, second: other}.get)
         check(earlier_change, lambda chance: Store.add)
+
+
+def test_nothing_that_comes_during_a_change_is_lost():
+    """Starts from an index of 1, 2 and 3 with mark 1, and runs one command at each step of another."""
+
+    def check(work, interruption, expected_error, expected_layers):
+        for at in itertools.count():
+            folder = new_folder()
+            assert (create(folder, [1, 2, 3]), mark(folder)) == (0, 1)
+
+            def write_at(chance):
+                if chance == at:
+                    assert interruption(folder) == 0
+
+            error, chances = while_writing(lambda: work(folder), folder, write_at)
+            if at == len(chances):
+                assert at > 3, chances
+                return
+            with open_index(folder) as index:
+                assert (error, look_up(index)) == (expected_error, expected_layers), (at, chances)
+            assert os.listdir(folder) == ["digests"]
+
+    def replacing(folder):
+        return replace(folder, 1, [2, 3, 4, 5])
+
+    for change, expected in [
+        (lambda folder: append(folder, [1, 6]), {1, 2, 3, 4, 5, 6}),
+        (lambda folder: remove(folder, [2, 4]), {3, 5}),
+    ]:
+        check(replacing, change, 0, expected)
+        check(change, replacing, 0, expected)
+    check(replacing, lambda folder: mark(folder) - 2, INDEX_WRONG_MARK, {1, 2, 3})
+    check(replacing, lambda folder: replace(folder, 1, [7]), INDEX_USED_MARK, {7})
+    check(lambda folder: mark(folder) - 2, replacing, 0, {2, 3, 4, 5})
 
 
 def test_a_rebuild_that_runs_out_of_memory_or_cannot_read_gives_no_answers():
@@ -428,7 +504,9 @@ test_an_add_is_all_or_nothing_and_lasts_once_it_has_succeeded()
 test_a_removal_is_all_or_nothing_and_lasts_once_it_has_succeeded()
 test_a_mark_changes_no_layer_and_its_number_is_never_given_again()
 test_a_new_index_is_whole_or_absent_and_lasts_once_it_was_created()
+test_a_replacement_is_all_or_nothing_and_uses_its_mark_only_if_it_takes_effect()
 test_no_draft_that_was_cut_off_gets_in_the_way()
 test_add_notices_what_changes_while_it_checks_the_file()
 test_an_answer_has_all_that_was_stored_before_it_was_given()
+test_nothing_that_comes_during_a_change_is_lost()
 test_a_rebuild_that_runs_out_of_memory_or_cannot_read_gives_no_answers()
