@@ -1,6 +1,7 @@
 #define _DEFAULT_SOURCE
 #include "index_file.h"
 
+#include <dirent.h>
 #include <errno.h>
 #include <fcntl.h>
 #include <inttypes.h>
@@ -305,8 +306,8 @@ struct IndexDraft {
 
 // A draft that was cut off is empty, or starts with its header or with the gap that's left for it.
 // Any other file with its name is someone else's, and may be their list of digests.
-static int remove_old_draft(int folder) {
-  int file = openat(folder, DRAFT_NAME, O_RDONLY | O_NOFOLLOW | O_NONBLOCK | O_CLOEXEC);
+static int remove_old_draft(int folder, const char *name) {
+  int file = openat(folder, name, O_RDONLY | O_NOFOLLOW | O_NONBLOCK | O_CLOEXEC);
   if (file < 0) return errno == ENOENT ? 0 : errno == ELOOP ? INDEX_NOT_A_DRAFT : errno;
   char start[sizeof MAGIC] = {0};
   int error = pread(file, start, sizeof start - 1, 0) < 0 ? errno : 0;
@@ -314,7 +315,7 @@ static int remove_old_draft(int folder) {
   if (error) return error;
 
   if (start[0] != '\0' && strcmp(start, MAGIC) != 0) return INDEX_NOT_A_DRAFT;
-  return unlinkat(folder, DRAFT_NAME, 0) == 0 ? 0 : errno;
+  return unlinkat(folder, name, 0) == 0 ? 0 : errno;
 }
 
 static int create_draft_file(IndexDraft *draft, mode_t mode) {
@@ -329,7 +330,7 @@ static int create_draft_file(IndexDraft *draft, mode_t mode) {
 static int open_first_draft(IndexDraft *draft) {
   struct stat status;
   if (fstatat(draft->folder, FILE_NAME, &status, AT_SYMLINK_NOFOLLOW) == 0) return INDEX_EXISTS;
-  int error = errno == ENOENT ? remove_old_draft(draft->folder) : errno;
+  int error = errno == ENOENT ? remove_old_draft(draft->folder, DRAFT_NAME) : errno;
   return error ? error : create_draft_file(draft, 0666);
 }
 
@@ -348,12 +349,50 @@ static int check_mark(Mark newest, uint64_t since) {
   return newest.is_used ? INDEX_USED_MARK : 0;
 }
 
-// Each replacement has a name of its own, since several may run at once.
+static bool is_replacement_name(const char *name) {
+  if (strncmp(name, DRAFT_NAME ".", sizeof DRAFT_NAME) != 0) return false;
+  const char *digits = name + sizeof DRAFT_NAME;
+  return strlen(digits) == 16 && strspn(digits, "0123456789abcdef") == 16;
+}
+
+static bool is_unlocked(int folder, const char *name) {
+  int file = openat(folder, name, O_RDONLY | O_NOFOLLOW | O_NONBLOCK | O_CLOEXEC);
+  if (file < 0) return false;
+  bool got_lock = flock(file, LOCK_SH | LOCK_NB) == 0;
+  close(file);
+  return got_lock;
+}
+
+// Removes the drafts of replacements that were killed. One that can't be removed only takes up
+// room, so that's no error. The caller holds the folder's lock, so no draft is yet to be locked.
+static void remove_dead_replacements(int folder) {
+  int listing = openat(folder, ".", O_RDONLY | O_DIRECTORY | O_CLOEXEC);
+  if (listing < 0) return;
+  DIR *entries = fdopendir(listing);
+  if (!entries) {
+    close(listing);
+    return;
+  }
+
+  for (struct dirent *entry; (entry = readdir(entries));) {
+    const char *name = entry->d_name;
+    if (is_replacement_name(name) && is_unlocked(folder, name)) remove_old_draft(folder, name);
+  }
+
+  closedir(entries);
+}
+
+// Several replacements may run at once. So each has a name of its own, and keeps its file locked to
+// show that it's alive.
 static int open_replacement(IndexDraft *draft) {
   uint64_t random;
   if (getentropy(&random, sizeof random) != 0) return errno;
   sprintf(draft->name, DRAFT_NAME ".%016" PRIx64, random);
-  return create_draft_file(draft, 0666);
+
+  remove_dead_replacements(draft->folder);
+  int error = create_draft_file(draft, 0666);
+  if (error) return error;
+  return flock(fileno(draft->stream), LOCK_EX | LOCK_NB) == 0 ? 0 : errno;
 }
 
 int index_draft_begin_replacement(const char *path, uint64_t since, IndexDraft **result) {
@@ -408,6 +447,7 @@ static int publish_replacement(IndexDraft *draft) {
   if (!error) error = write_mark(draft->stream, &draft->end, USED_MARK, draft->since);
   if (!error) error = index_file_read(old.stream, &old.newest.line, old.end, copy_change, draft);
   if (!error) error = put_in_place(draft, old.folder);
+  if (!error) remove_dead_replacements(old.folder);
   writer_close(&old);
   return error;
 }

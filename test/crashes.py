@@ -10,7 +10,7 @@ from contextlib import contextmanager, suppress
 from pathlib import Path
 
 from harness import PROGRAM, Differ, add, create, index_process, is_waiting_for_lock, lines
-from harness import manifest, remove, report, unknown_report, wait_for
+from harness import manifest, mark, remove, replace, report, unknown_report, wait_for
 
 # The last digest in the file is the one that an unfinished rebuild would call missing.
 COUNT = 1_000_000
@@ -108,7 +108,10 @@ def test_a_layer_that_is_stored_during_a_rebuild_is_not_missing():
         shutil.rmtree(folder)
         os.rename("next", folder)
 
-    for store_it in [append, replace_file, replace_folder]:
+    def replace_index(folder):
+        replace(folder, mark(folder), STACK)
+
+    for store_it in [append, replace_index, replace_file, replace_folder]:
         for is_first_build in [False, True]:
             shutil.copytree("store", "changing")
             differ = Differ("changing")
@@ -126,7 +129,7 @@ def test_a_layer_that_is_stored_during_a_rebuild_is_not_missing():
 
 
 def test_a_layer_that_is_taken_out_during_a_rebuild_is_not_shared():
-    for take_out in [lambda: remove("changing", [FIRST])]:
+    for take_out in [lambda: remove("changing", [FIRST]), lambda: replace("changing", mark("changing"), [LAST])]:
         shutil.copytree("store", "changing")
         differ = Differ("changing")
         differ.send(STACK)

@@ -34,9 +34,14 @@ def mark(folder):
     return int(subprocess.check_output([PROGRAM, "mark", "--into", folder]))
 
 
-def refusal(command, folder, numbers):
+def replace(folder, since, numbers):
+    arguments = [PROGRAM, "replace", "--into", folder, "--since", str(since), "--count", str(len(numbers))]
+    subprocess.run(arguments, input=lines(numbers), text=True, check=True)
+
+
+def refusal(command, folder, numbers, options=()):
     """Runs a command that has to fail, and returns what it said."""
-    arguments = [PROGRAM, command, "--into", folder]
+    arguments = [PROGRAM, command, "--into", folder, *options]
     done = subprocess.run(arguments, input=lines(numbers), text=True, capture_output=True)
     assert (done.returncode, done.stdout) == (2, ""), done
     return done.stderr
@@ -95,11 +100,12 @@ def is_waiting_for_lock(process):
 class Differ:
     """A running differ, whose queue is a pipe."""
 
-    def __init__(self, folder):
+    def __init__(self, folder, stderr=None):
         self.process = subprocess.Popen(
             [PROGRAM, "diff", "--index", folder],
             stdin=subprocess.PIPE,
             stdout=subprocess.PIPE,
+            stderr=stderr,
             text=True,
         )
 
@@ -116,5 +122,7 @@ class Differ:
         assert got == expected, f"expected {expected!r}, but got {got!r}"
 
     def finish(self, exit_code):
-        rest, _ = self.process.communicate(timeout=60)
+        """Returns what it logged, if that was piped."""
+        rest, logged = self.process.communicate(timeout=60)
         assert (rest, self.process.returncode) == ("", exit_code), (rest, self.process.returncode)
+        return logged

@@ -2,10 +2,11 @@
 """Changes the index's file under a running differ: by appending, replacing and damaging it."""
 import os
 import shutil
+import subprocess
 from concurrent.futures import ThreadPoolExecutor
 from pathlib import Path
 
-from harness import Differ, add, create, mark, refusal, report, unknown_report
+from harness import Differ, add, create, mark, refusal, remove, replace, report, unknown_report
 
 
 def test_layers_added_by_several_writers_at_once_are_seen():
@@ -94,6 +95,29 @@ def test_add_refuses_a_file_with_any_damage():
         assert file.read_bytes() == contents
 
 
+def test_damage_to_a_removal_or_a_mark_is_refused_too():
+    create("scuffed", [1])
+    replace("scuffed", mark("scuffed"), [1])
+    remove("scuffed", [1])
+    mark("scuffed")
+    file = Path("scuffed/digests")
+    sound = file.read_bytes()
+    for old, new in [
+        (b"index 2", b"index 1"),
+        (b"sha256", b"sha257"),
+        (b"\n-", b"\nx"),
+        (b"#used", b"#mark"),
+        (b"#mark 2", b"#mark 3"),
+        (b"#mark 2\n", b""),
+    ]:
+        contents = sound.replace(old, new, 1)
+        file.write_bytes(contents)
+        for command, *options in [["add"], ["remove"], ["mark"], ["replace", "--since", "2"]]:
+            assert "damaged" in refusal(command, "scuffed", [4], options)
+            assert [left.read_bytes() for left in file.parent.iterdir()] == [contents]
+        assert "damaged" in Differ("scuffed", stderr=subprocess.PIPE).finish(2)
+
+
 def test_no_damage_makes_a_stored_layer_missing():
     create("frail", [1, 2])
     add("frail", [3])
@@ -148,4 +172,5 @@ test_a_replaced_file_is_read_afresh()
 test_a_folder_that_is_renamed_into_place_is_read_afresh()
 test_a_moved_link_never_gives_the_old_folders_answers()
 test_add_refuses_a_file_with_any_damage()
+test_damage_to_a_removal_or_a_mark_is_refused_too()
 test_no_damage_makes_a_stored_layer_missing()
