@@ -49,6 +49,7 @@ None.
 - `replace` checks the index and the mark before it reads its list, and again afterward.
 - Several `replace` commands may run at once. The first to finish with the newest mark takes effect.
 - `replace` is refused if another index, or even a copy, has taken its index's place while it ran.
+- A replaced file keeps its read and write permissions, but belongs to whoever ran `replace`.
 - A mark whose number couldn't be printed still counts, and so overtakes the one before it.
 - An index that's lost or damaged during a run makes stacks unknown, and the queue goes on.
 - A symbolic link that's moved isn't followed. Stacks are then unknown until the differ is started

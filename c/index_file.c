@@ -386,11 +386,16 @@ static void remove_dead_replacements(int folder) {
 // show that it's alive.
 static int open_replacement(IndexDraft *draft) {
   uint64_t random;
+  struct stat old;
   if (getentropy(&random, sizeof random) != 0) return errno;
+  if (fstat(fileno(draft->replaced), &old) != 0) return errno;
   sprintf(draft->name, DRAFT_NAME ".%016" PRIx64, random);
 
   remove_dead_replacements(draft->folder);
-  int error = create_draft_file(draft, 0666);
+  // It gets the old file's permissions, whatever the umask, or builds might be unable to add to it.
+  mode_t mask = umask(0);
+  int error = create_draft_file(draft, old.st_mode & 0666);
+  umask(mask);
   if (error) return error;
   return flock(fileno(draft->stream), LOCK_EX | LOCK_NB) == 0 ? 0 : errno;
 }

@@ -53,7 +53,8 @@ typedef struct IndexDraft IndexDraft;
 int index_draft_begin(const char *folder, IndexDraft **draft);
 
 // Begins a draft that's to replace the folder's index, which stays in use meanwhile. Fails unless
-// that's sound, and `since` is its newest mark and isn't used up.
+// that's sound, and `since` is its newest mark and isn't used up. It clears the process's umask for
+// a moment.
 int index_draft_begin_replacement(const char *folder, uint64_t since, IndexDraft **draft);
 
 int index_draft_write(IndexDraft *draft, const char *const *digests, size_t count);

@@ -133,6 +133,14 @@ def test_only_drafts_are_cleared_up():
     expect_stored("tidy", [2])
 
 
+def test_the_file_keeps_its_permissions():
+    create("shared", [1])
+    for mode in [0o666, 0o600]:
+        os.chmod("shared/digests", mode)
+        replace("shared", mark("shared"), [2])
+        assert os.stat("shared/digests").st_mode & 0o777 == mode
+
+
 def test_builds_lose_nothing_while_replacements_go_on():
     """Each build keeps storing a layer and cleaning up its last one. Lists are stale on arrival."""
     builds = [100_000, 200_000, 300_000]
@@ -172,4 +180,5 @@ test_an_index_that_is_lost_meanwhile_is_not_started_again()
 test_a_folder_that_was_moved_away_is_not_replaced()
 test_a_killed_replace_keeps_its_mark_and_the_next_clears_up()
 test_only_drafts_are_cleared_up()
+test_the_file_keeps_its_permissions()
 test_builds_lose_nothing_while_replacements_go_on()
