@@ -126,7 +126,11 @@ def test_no_damage_makes_a_stored_layer_missing():
     create("blank", [])
     blank = Path("blank/digests").read_bytes()
 
+    # Let it start first, since it rightly stops if it finds the file half written then.
     differ = Differ("frail")
+    differ.send([1, 2, 3])
+    differ.expect(report([1, 2, 3], []))
+
     for contents in damaged_copies(sound):
         # Empty the index first, or it would rightly answer from what it had already read.
         file.write_bytes(blank)
