@@ -185,7 +185,7 @@ static bool is_same_file(FILE *one, FILE *other) {
   return a.st_dev == b.st_dev && a.st_ino == b.st_ino;
 }
 
-// `checked` is the file that had the name a moment ago, which is known to be sound up to writer->end.
+// `checked` is the file that had the name a moment ago, and is known to be sound up to writer->end.
 static int check_rest(Writer *writer, FILE *checked) {
   IndexPosition end;
   int error = open_file(writer->folder, O_RDWR, &writer->stream, &end);

@@ -244,7 +244,10 @@ fn replace_index(options: ReplaceOptions) {
 }
 
 fn add(options: ChangeOptions) {
-  claim before DigestIndex.add { DigestList.next returned none }
+  claim before DigestIndex.add(_, digests) {
+    DigestList.next returned none and digests.size == digests_listed()
+  }
+
   claim if succeeds { DigestIndex.add returned :ok and io.sync_parent returned _ }
 
   var list = DigestList.open(options.file, if_refused: "nothing was added")
