@@ -1,11 +1,18 @@
 # Notes
 
 ## Open questions about the spec
-None.
+- **Which moment does the summary describe?** The ticket says "that the store lacks", but the store
+  can change while a queue runs. Adding up the reports could call a stored layer missing (rule 1), or
+  leave out one that's been removed since. So the index is asked about every layer again when the
+  queue ends, and the summary can differ from the reports above it.
+- **What if the index can't answer for the summary?** The ticket doesn't say. As in an unknown stack's
+  report, each layer is printed as `unknown DIGEST SIZE`, with `bytes to copy: unknown`, and the exit
+  code is 1. A total of its `missing` lines would be 0, and tell the copy job that there's nothing to do.
 
 ## Rules that must always hold
 1. A stored layer is never reported as missing. While the index is being rebuilt, a lookup waits, and
-   if the index can't answer, the stack is reported as unknown. What's stored during the wait counts.
+   if the index can't answer, the stack or the summary is reported as unknown. What's stored during
+   the wait counts.
 2. A crash of the index doesn't end the differ, or lose a stack from the queue. This starts once the
    program has loaded, and doesn't cover the runtime's helper process. There's no launcher.
 3. An answer about one digest is never taken for another's.
@@ -22,10 +29,14 @@ None.
 11. Once `remove` has succeeded, no later lookup calls its digests shared, whatever crashes, until an
     `add` or a replacement with a later mark brings them back.
 12. A layer that's in the index both before and after a change is never reported as missing.
-13. Each report comes from one state of the index, never from part of a change.
+13. Each report, and the summary, comes from one state of the index, never from part of a change.
 14. Under a crash or a power cut, `remove`, `mark` and `replace` are each all or nothing, and last
     once they've succeeded. A refusal leaves the index as it was.
 15. Only an index's newest mark lets it be replaced, and only once.
+16. No layer appears twice in the summary, however many stacks list it.
+17. The summary's bytes to copy equal the sum of the sizes on its `missing` lines. An unknown summary
+    has no such lines, and no number.
+18. Without `--summary`, `diff` prints only its reports, and its memory doesn't grow with the queue.
 
 ## Other rules
 - Any algorithm name of OCI's form counts: lowercase letters and digits, in parts joined by one of
@@ -41,6 +52,13 @@ None.
   last line, which needs no newline.
 - If a last line grows after it was refused, the rest of that line is skipped, since it has had its
   refusal. If it grows after it was reported, the rest is another manifest, with the same line number.
+- An unknown stack counts in the summary's `stacks`, and its layers are asked about again with the
+  rest. The exit code is still 1, even if the summary then has an answer for them.
+- A layer's size and place in the summary come from every stack that lists it, even one whose report
+  called it shared or unknown.
+- A summary that has no layers to ask about says 0 bytes, even if the index can't answer.
+- The queue has ended before the summary is worked out, so a line that's appended while that waits for
+  a rebuild isn't read.
 - A lookup waits for a rebuild, for `create`, or for a change that's being written, however long it
   takes. `replace` holds others up only as it starts, and as it copies the changes since its mark.
 - A change doesn't wait for a rebuild, but only while the differ reads what was changed during it.
