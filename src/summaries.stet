@@ -1,0 +1,43 @@
+// Gathers the layers of a whole queue, and words its summary.
+import ./diffs { Diff }
+import ./manifests { Stack }
+
+pub type Summary {
+  pub readonly stacks: Int = 0,
+  pub readonly refused: Int = 0,
+
+  // Every layer of those stacks, as if they were one. Shared layers are kept too, since they may
+  // have left the store by the end of the queue.
+  pub readonly merged: Stack = Stack { name: "summary", sizes: Map() },
+}
+
+pub fn Summary.new() -> Summary { Summary {} }
+
+pub fn Summary.add_stack(edit self, stack: Stack) {
+  @stacks += 1
+  for digest, size in stack.sizes {
+    edit largest = @merged.sizes.get_or_insert(digest, size)
+    largest = max(largest, size)
+  }
+}
+
+pub fn Summary.add_refusal(edit self) { @refused += 1 }
+
+// `diff` is the comparison of the merged stack.
+pub fn report(summary: Summary, diff: Diff) -> Text {
+  var text = heading(summary)
+  for digest, size in diff.missing { text.add("  missing {digest} {size}\n") }
+  text + "  bytes to copy: {diff.bytes_to_copy}\n"
+}
+
+// The summary if the index couldn't answer. It has no number for a total, which the copy job would
+// take for the truth.
+pub fn unknown_report(summary: Summary) -> Text {
+  var text = heading(summary)
+  for digest, size in summary.merged.sizes { text.add("  unknown {digest} {size}\n") }
+  text + "  bytes to copy: unknown\n"
+}
+
+fn heading(summary: Summary) -> Text {
+  "summary\n  stacks: {summary.stacks}\n  refused: {summary.refused}\n"
+}
