@@ -3,7 +3,7 @@
 // layerdiff remove --into FOLDER [FILE]
 // layerdiff mark --into FOLDER
 // layerdiff replace --into FOLDER --since MARK [--count N] [FILE]
-// layerdiff diff --index FOLDER [QUEUE]
+// layerdiff diff --index FOLDER [--summary] [QUEUE]
 import cli
 import error
 import grants
@@ -14,8 +14,9 @@ import ./diffs
 import ./digests { Digest }
 import ./index { DigestIndex, Draft, Index, Mark }
 import ./lookups
-import ./manifests
+import ./manifests { Stack }
 import ./queues { Queue }
+import ./summaries { Summary }
 
 // How many digests `create` or `replace` holds in memory.
 const batch_size = 4096
@@ -55,6 +56,7 @@ data ReplaceOptions {
 
 data DiffOptions {
   index: cli.File,   // the index's folder
+  summary: Bool,     // end with what the whole queue needs copied
   queue: cli.File?,  // manifests in JSON, one on each line (default: standard input)
 }
 
@@ -317,7 +319,7 @@ fn warn(line_number: Int, problem: Str) {
   Log.line("layerdiff: line {line_number}: {system.unquoted_line(problem)}")
 }
 
-type Outcome = compared | unknown | refused
+type Outcome = compared(Stack) | unknown(Stack) | refused
 
 // The report is written at once, since the next manifest may be hours away.
 fn diff_stack(index: Index, line_number: Int, line: [u8]) -> Outcome {
@@ -339,10 +341,10 @@ fn diff_stack(index: Index, line_number: Int, line: [u8]) -> Outcome {
       })
   }
 
-  claim if succeeds { (result is :compared) == (lookups.compare returned _) }
+  claim if succeeds { (result is :compared(_)) == (lookups.compare returned _) }
   claim if succeeds { (result is :refused) == (manifests.parse failed _) }
   claim if succeeds {
-    warn.calls.size == if result is :compared { 0 } else { 1 }
+    warn.calls.size == if result is :compared(_) { 0 } else { 1 }
   }
 
   claim fails == (io.write_stdout failed _)
@@ -355,15 +357,15 @@ fn diff_stack(index: Index, line_number: Int, line: [u8]) -> Outcome {
   diff = lookups.compare(index, stack) catch e {
     warn(line_number, "the stack is unknown: {e}")
     io.write_stdout(diffs.unknown_report(stack))
-    return :unknown
+    return :unknown(stack)
   }
 
   io.write_stdout(diffs.report(stack.name, diff))
-  :compared
+  :compared(stack)
 }
 
-// Returns whether every stack was compared.
-fn diff_lines(index: Index, take queue: Queue) -> Bool {
+// Returns whether every stack was compared. If there's a summary, each manifest is added to it.
+fn diff_lines(index: Index, take queue: Queue, edit summary: Summary?) -> Bool {
   // Each manifest is dealt with once, before the next line is read, and nothing else is printed.
   claim before diff_stack(_, _, line) {
     last Queue.read_line returned some(latest) and latest == line
@@ -381,14 +383,20 @@ fn diff_lines(index: Index, take queue: Queue) -> Bool {
   claim fails == (Queue.read_line failed _ or diff_stack failed _)
 
   claim if succeeds {
-    result == not (diff_stack returned :unknown or diff_stack returned :refused)
+    result == not (diff_stack returned :unknown(_) or diff_stack returned :refused)
   }
 
   var is_complete = true
   while queue.read_line() is some(line) {
     if line.trim().is_empty() { continue }
     outcome = diff_stack(index, queue.line_number, line)
-    if outcome is not :compared { is_complete = false }
+    if outcome is not :compared(_) { is_complete = false }
+    if edit summary is some(so_far) {
+      match outcome {
+        :compared(stack) | :unknown(stack) => so_far.add_stack(stack)
+        :refused => so_far.add_refusal()
+      }
+    }
 
     // If this was half a manifest, the other half mustn't get a refusal of its own.
     if outcome is :refused { queue.drop_rest_of_line() }
@@ -404,7 +412,25 @@ spec fn manifests_read() -> Int {
   )
 }
 
-// Returns whether every stack was compared.
+// The store may have changed since the reports, so the index is asked about every layer again.
+// Returns whether the summary has a total.
+fn print_summary(index: Index, summary: Summary) -> Bool {
+  // With no layers there's nothing to copy, whatever has become of the index.
+  diff = if summary.merged.sizes.is_empty() {
+    diffs.Diff.of(summary.merged, stored: Set())
+  } else {
+    lookups.compare(index, summary.merged) catch e {
+      Log.line("layerdiff: the summary is unknown: {system.unquoted_line("{e}")}")
+      io.write_stdout(summaries.unknown_report(summary))
+      return false
+    }
+  }
+
+  io.write_stdout(summaries.report(summary, diff))
+  true
+}
+
+// Returns whether every stack was compared, and the summary too if there is one.
 fn diff_queue(options: DiffOptions) -> Bool {
   // It starts on the queue unless that can't be opened, or the index itself reports an error.
   claim diff_lines called or Queue.open failed _ or Index.look_up returned :failed(_)
@@ -415,7 +441,10 @@ fn diff_queue(options: DiffOptions) -> Bool {
   // A mistyped folder should stop the run, and not use up the queue.
   if lookups.build_error(index) is some(reason) { fail index_error(options.index, reason) }
 
-  diff_lines(index, queue)
+  var summary: Summary? = if options.summary { Summary() } else { none }
+  is_complete = diff_lines(index, queue, edit summary)
+  if summary is some(whole) and not print_summary(index, whole) { return false }
+  is_complete
 }
 
 fn run(command: Command) -> u8 {
@@ -447,11 +476,18 @@ fn run(command: Command) -> u8 {
 fn main() -> u8 {
   claim cli.read<Command> called  // The claims below all go by what this returns.
 
-  // `diff` exits with 0 exactly when every stack was compared, and with 1 when the queue was
-  // finished but some weren't.
+  // `diff` exits with 0 exactly when every stack and any summary was compared, and with 1 when the
+  // queue was finished and any summary printed, but some weren't.
   claim diff_lines.calls.size <= 1
   claim if cli.read<Command> returned :diff(_) {
-    result == if diff_lines returned true { 0 } else if diff_lines returned false { 1 } else { 2 }
+    result
+      == if diff_lines never returned _ or print_summary failed _ {
+        2
+      } else if diff_lines returned false or print_summary returned false {
+        1
+      } else {
+        0
+      }
   }
 
   // A command that changes the index exits with 0 only if the index said that it had saved that.
@@ -497,9 +533,15 @@ fn main() -> u8 {
   }
 
   // Only `diff` and `mark` print, and neither prints for the other.
-  claim never uses Stdout except [diff_lines, mark, cli.read, cli.report]
+  claim never uses Stdout except [diff_lines, print_summary, mark, cli.read, cli.report]
   claim before mark { cli.read<Command> returned :mark(_) }
   claim before diff_lines { cli.read<Command> returned :diff(_) }
+
+  // There's at most one summary, only if it was asked for, and only once the queue has ended.
+  claim print_summary.calls.size <= 1
+  claim before print_summary {
+    diff_lines returned _ and any cli.read<Command> returned :diff(given) { given.summary }
+  }
 
   command = cli.read<Command>("layerdiff") catch e { return cli.report(e) }
   run(command) catch e { io.report(2, "layerdiff: {e}") }

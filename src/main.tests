@@ -424,3 +424,155 @@ test "matches a simple model" (stored: List<Few>, stacks: List<List<Few>>) with 
     expect diff(queue) == CommandResult { stdout: expected }
   })
 }
+
+fn diff_with_summary(queue: [Text]) -> CommandResult {
+  run_command("diff --index store --summary", input: queue.join("\n"))
+}
+
+// Checks that `--summary` adds just this block to what `diff` does without it.
+fn expect_summary(queue: [Text], summary: Str) {
+  plain = diff(queue)
+  expected = CommandResult { ..plain, stdout: plain.stdout + summary }
+  expect diff_with_summary(queue) == expected
+
+  write_file("queue", queue.join("\n"))
+  expect run_command("diff --index store --summary queue") == expected
+}
+
+test "the summary has a layer once, however many stacks lack it" with scenarios {
+  blake = digest(10).replace("sha256", "blake3")
+  queue = [
+    manifest("web", [(10, 30), (15, 900), (1, 5)]),
+    manifest("api", [(10, 30), (15, 900), (2, 7), (15, 900)]),
+    manifest("web", [(11, 40), (1, 5), (15, 900), (10, 11)]).replace(digest(10), blake),
+  ]
+
+  with_tool(() => {
+    store([10, 11])
+    expect_summary(queue, """
+      summary
+        stacks: 3
+        refused: 0
+        missing {digest(15)} 900
+        missing {digest(1)} 5
+        missing {digest(2)} 7
+        missing {blake} 11
+        bytes to copy: 923
+
+      """)
+  })
+}
+
+test "the summary has a layer's largest size, and that's no error" with scenarios {
+  queue = [
+    manifest("one", [(14, 10), (12, 8), (10, 1)]),
+    manifest("two", [(13, 0), (12, 3), (14, 25), (10, 2)]),
+    manifest("three", [(14, 12)]),
+  ]
+
+  with_tool(() => {
+    store([10, 11])
+    expect diff_with_summary(queue).exit_code == 0
+    expect_summary(queue, """
+      summary
+        stacks: 3
+        refused: 0
+        missing {digest(14)} 25
+        missing {digest(12)} 8
+        missing {digest(13)} 0
+        bytes to copy: 33
+
+      """)
+  })
+}
+
+test "a refused manifest is counted, and adds none of its layers" with scenarios {
+  queue = [
+    manifest("torn", [(13, 500), (12, 1), (12, 2)]),
+    manifest("good", [(12, 4), (11, 9)]),
+    "",
+    manifest("upper", [(14, 70), (15, 1)]).replace("0f", "0F"),
+    "not json",
+    manifest("last", [(13, 6)]),
+  ]
+
+  with_tool(() => {
+    store([10, 11])
+    expect diff_with_summary(queue).exit_code == 1
+    expect_summary(queue, """
+      summary
+        stacks: 2
+        refused: 3
+        missing {digest(12)} 4
+        missing {digest(13)} 6
+        bytes to copy: 10
+
+      """)
+  })
+}
+
+test "a queue that's empty, or has nothing to copy, gets a summary too" with scenarios {
+  with_tool(() => {
+    store([10, 11])
+    expect diff_with_summary([])
+      == CommandResult { stdout: "summary\n  stacks: 0\n  refused: 0\n  bytes to copy: 0\n" }
+    expect_summary(
+      [manifest("summary", [(11, 2), (10, 1)]), manifest("bare", [])],
+      "summary\n  stacks: 2\n  refused: 0\n  bytes to copy: 0\n",
+    )
+  })
+}
+
+test "the summary's total is exact beyond 64 bits" with scenarios {
+  most = Int.max_value()
+  with_tool(() => {
+    store([10, 11])
+    expect_summary(
+      [manifest("x", [(1, most), (2, most)]), manifest("y", [(2, most), (3, most)])],
+      """
+        summary
+          stacks: 2
+          refused: 0
+          missing {digest(1)} {most}
+          missing {digest(2)} {most}
+          missing {digest(3)} {most}
+          bytes to copy: 27670116110564327421
+
+        """,
+    )
+  })
+}
+
+test "a differ that can't start prints no summary" with scenarios {
+  with_tool(() => {
+    expect diff_with_summary([manifest("web", [(12, 1)])])
+      == refusal("store: the folder has no index")
+    store([1])
+    expect run_command("diff --index store --summary absent")
+      == refusal("\"absent\": no such file or folder")
+  })
+}
+
+// Each layer is given as a digest's number and a size.
+test "the summary matches a simple model" (stored: List<Few>, stacks: List<List<(Few, Few)>>)
+    with scenarios {
+  accepted = stacks.filter(stack => stack.all(a => stack.all(b => a.0 != b.0 or a.1 == b.1)))
+  listed = accepted.flat_map(stack => stack)
+
+  var expected = "summary\n  stacks: {accepted.size}\n  refused: {stacks.size - accepted.size}\n"
+  var total = 0
+  for place, (layer, _) in listed {
+    if stored.has(layer) or listed[..place].any(earlier => earlier.0 == layer) { continue }
+    size = listed.filter(other => other.0 == layer).map(other => Int(other.1)).max()
+      else panic("the layer is listed")
+    expected.add("  missing {digest(layer)} {size}\n")
+    total += size
+  }
+
+  queue =
+    stacks.map(stack => manifest("web", stack.map(((layer, size)) => (Size(layer), Int(size)))))
+  with_tool(() => {
+    store(stored.map(layer => layer))
+    expect_summary(queue, "{expected}  bytes to copy: {total}\n")
+  })
+}
