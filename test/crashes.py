@@ -10,7 +10,7 @@ from contextlib import contextmanager, suppress
 from pathlib import Path
 
 from harness import PROGRAM, Differ, add, create, index_process, is_waiting_for_lock, lines
-from harness import manifest, mark, remove, replace, report, unknown_report, wait_for
+from harness import manifest, mark, remove, replace, report, summary, unknown_report, unknown_summary, wait_for
 
 # The last digest in the file is the one that an unfinished rebuild would call missing.
 COUNT = 1_000_000
@@ -159,6 +159,32 @@ def test_an_index_that_keeps_crashing_costs_one_stack():
     differ.finish(1)
 
 
+def test_the_summary_waits_for_a_rebuild_and_sees_what_is_stored_meanwhile():
+    shutil.copytree("store", "changing")
+    differ = Differ("changing", options=["--summary"])
+    differ.send([*STACK, ABSENT + 1])
+    differ.expect(report([LAST, FIRST], [ABSENT, ABSENT + 1]))
+
+    crash_index(differ.process)
+    differ.end_queue()
+    with paused_rebuild(differ):
+        add("changing", [ABSENT])
+    differ.finish(0, summary(1, [ABSENT + 1]))
+    shutil.rmtree("changing")
+
+
+def test_the_summary_outlasts_two_crashes_and_is_unknown_after_three():
+    for crashes, exit_code, ending in [(2, 0, summary(1, [ABSENT])), (3, 1, unknown_summary(1, STACK))]:
+        differ = Differ("store", options=["--summary"])
+        differ.send(STACK)
+        differ.expect(RIGHT_REPORT)
+        with stalled_index():
+            differ.end_queue()
+            for _ in range(crashes):
+                crash_index(differ.process, when=is_waiting_for_lock)
+        differ.finish(exit_code, ending)
+
+
 def test_crashes_during_the_first_build_do_not_end_the_run():
     with stalled_index():
         differ = Differ("store")
@@ -304,6 +330,8 @@ test_crashes_during_rebuilds()
 test_a_layer_that_is_stored_during_a_rebuild_is_not_missing()
 test_a_layer_that_is_taken_out_during_a_rebuild_is_not_shared()
 test_an_index_that_keeps_crashing_costs_one_stack()
+test_the_summary_waits_for_a_rebuild_and_sees_what_is_stored_meanwhile()
+test_the_summary_outlasts_two_crashes_and_is_unknown_after_three()
 test_crashes_during_the_first_build_do_not_end_the_run()
 test_a_kill_as_the_program_loads_takes_nothing_from_the_queue()
 test_a_kill_while_the_index_restarts_costs_nothing()

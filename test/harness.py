@@ -67,6 +67,16 @@ def unknown_report(numbers):
     return f"stack web\n{layers}  bytes to copy: unknown\n"
 
 
+def summary(stacks, missing):
+    layers = "".join(f"  missing {digest(number)} {number}\n" for number in missing)
+    return f"summary\n  stacks: {stacks}\n  refused: 0\n{layers}  bytes to copy: {sum(missing)}\n"
+
+
+def unknown_summary(stacks, numbers):
+    layers = "".join(f"  unknown {digest(number)} {number}\n" for number in numbers)
+    return f"summary\n  stacks: {stacks}\n  refused: 0\n{layers}  bytes to copy: unknown\n"
+
+
 def wait_for(find):
     deadline = time.monotonic() + 60
     while not (found := find()):
@@ -100,9 +110,9 @@ def is_waiting_for_lock(process):
 class Differ:
     """A running differ, whose queue is a pipe."""
 
-    def __init__(self, folder, stderr=None):
+    def __init__(self, folder, stderr=None, options=()):
         self.process = subprocess.Popen(
-            [PROGRAM, "diff", "--index", folder],
+            [PROGRAM, "diff", "--index", folder, *options],
             stdin=subprocess.PIPE,
             stdout=subprocess.PIPE,
             stderr=stderr,
@@ -121,8 +131,12 @@ class Differ:
             got += line
         assert got == expected, f"expected {expected!r}, but got {got!r}"
 
-    def finish(self, exit_code):
+    def end_queue(self):
+        self.process.stdin.close()
+        self.process.stdin = None
+
+    def finish(self, exit_code, ending=""):
         """Returns what it logged, if that was piped."""
         rest, logged = self.process.communicate(timeout=60)
-        assert (rest, self.process.returncode) == ("", exit_code), (rest, self.process.returncode)
+        assert (rest, self.process.returncode) == (ending, exit_code), (rest, self.process.returncode)
         return logged
