@@ -60,6 +60,6 @@ pub fn unknown_report(stack: Stack) -> Text {
   text + "  bytes to copy: unknown\n"
 }
 
-spec fn sized_lines(word: Str, sizes: Map<Digest, ByteCount>) -> [u8] {
+pub spec fn sized_lines(word: Str, sizes: Map<Digest, ByteCount>) -> [u8] {
   sizes.entry_list().flat_map(layer => "  {word} {layer.key} {layer.value}\n".bytes)
 }

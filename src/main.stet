@@ -10,7 +10,7 @@ import grants
 import io
 import system
 import tasks
-import ./diffs
+import ./diffs { Diff }
 import ./digests { Digest }
 import ./index { DigestIndex, Draft, Index, Mark }
 import ./lookups
@@ -343,6 +343,10 @@ fn diff_stack(index: Index, line_number: Int, line: [u8]) -> Outcome {
 
   claim if succeeds { (result is :compared(_)) == (lookups.compare returned _) }
   claim if succeeds { (result is :refused) == (manifests.parse failed _) }
+  claim if succeeds and result is :compared(stack) | :unknown(stack) {
+    any manifests.parse returned parsed { identical(parsed, stack) }
+  }
+
   claim if succeeds {
     warn.calls.size == if result is :compared(_) { 0 } else { 1 }
   }
@@ -386,8 +390,29 @@ fn diff_lines(index: Index, take queue: Queue, edit summary: Summary?) -> Bool {
     result == not (diff_stack returned :unknown(_) or diff_stack returned :refused)
   }
 
+  // Nothing is gathered unless a summary was asked for.
+  claim (summary is none) == (old summary is none)
+
+  // The summary counts each report and each refusal, and is given only stacks that were reported.
+  claim if succeeds and old summary is some(start) and summary is some(end) {
+    has_counted(start, end)
+  }
+
+  claim before Summary.add_stack(_, stack) {
+    last diff_stack returned outcome
+      and outcome is :compared(reported) | :unknown(reported)
+      and identical(reported, stack)
+  }
+
+  // The copy job is never short of a layer, or of room for one.
+  claim if succeeds and summary is some(end) {
+    every diff_stack returned outcome { has_room(end, outcome) }
+  }
+
   var is_complete = true
   while queue.read_line() is some(line) {
+    invariant if old summary is some(start) and summary is some(now) { has_counted(start, now) }
+
     if line.trim().is_empty() { continue }
     outcome = diff_stack(index, queue.line_number, line)
     if outcome is not :compared(_) { is_complete = false }
@@ -405,6 +430,22 @@ fn diff_lines(index: Index, take queue: Queue, edit summary: Summary?) -> Bool {
   is_complete
 }
 
+// Whether the counts have gone up by the reports and the refusals so far.
+spec fn has_counted(start: Summary, now: Summary) -> Bool {
+  refusals = diff_stack.calls.count(call => call.result is some(:refused))
+  now.refused == start.refused + refusals
+    and now.stacks == start.stacks + diff_stack.calls.size - refusals
+}
+
+spec fn has_room(summary: Summary, outcome: Outcome) -> Bool {
+  match outcome {
+    :compared(stack) | :unknown(stack) => every digest, size in stack.sizes {
+      summary.merged.sizes.get(digest) is some(largest) and largest >= size
+    }
+    :refused => true
+  }
+}
+
 // How many lines that aren't blank have been read so far.
 spec fn manifests_read() -> Int {
   Queue.read_line.calls.count(
@@ -412,18 +453,37 @@ spec fn manifests_read() -> Int {
   )
 }
 
-// The store may have changed since the reports, so the index is asked about every layer again.
+// The store may have changed since the reports, so the index is asked about every layer again. With
+// no layers there's nothing to copy, whatever has become of the index.
+fn compare_summary(index: Index, summary: Summary) -> Diff {
+  claim before lookups.compare(_, stack) { identical(stack, summary.merged) }
+  claim fails == (lookups.compare failed _)
+  claim if succeeds {
+    (summary.merged.sizes.is_empty() and result.missing.is_empty())
+      or any lookups.compare returned diff { identical(diff, result) }
+  }
+
+  if summary.merged.sizes.is_empty() { return Diff.of(summary.merged, stored: Set()) }
+  lookups.compare(index, summary.merged)
+}
+
 // Returns whether the summary has a total.
 fn print_summary(index: Index, summary: Summary) -> Bool {
-  // With no layers there's nothing to copy, whatever has become of the index.
-  diff = if summary.merged.sizes.is_empty() {
-    diffs.Diff.of(summary.merged, stored: Set())
-  } else {
-    lookups.compare(index, summary.merged) catch e {
-      Log.line("layerdiff: the summary is unknown: {system.unquoted_line("{e}")}")
-      io.write_stdout(summaries.unknown_report(summary))
-      return false
-    }
+  // It makes one comparison, and prints just what that found.
+  claim compare_summary.calls.size == 1
+  claim before compare_summary(_, compared) { identical(compared, summary) }
+  claim if succeeds {
+    (any compare_summary returned diff { io.printed() == summaries.report(summary, diff).bytes })
+      or (compare_summary failed _ and io.printed() == summaries.unknown_report(summary).bytes)
+  }
+
+  claim if succeeds { result == (compare_summary returned _) }
+  claim fails == (io.write_stdout failed _)
+
+  diff = compare_summary(index, summary) catch e {
+    Log.line("layerdiff: the summary is unknown: {system.unquoted_line("{e}")}")
+    io.write_stdout(summaries.unknown_report(summary))
+    return false
   }
 
   io.write_stdout(summaries.report(summary, diff))
@@ -434,6 +494,26 @@ fn print_summary(index: Index, summary: Summary) -> Bool {
 fn diff_queue(options: DiffOptions) -> Bool {
   // It starts on the queue unless that can't be opened, or the index itself reports an error.
   claim diff_lines called or Queue.open failed _ or Index.look_up returned :failed(_)
+
+  // A summary is gathered only if it's asked for, starts empty, and is printed as the queue left
+  // it.
+  claim before diff_lines(_, _, summary) {
+    match summary {
+      some(start) => options.summary
+        and start.stacks == 0
+        and start.refused == 0
+        and start.merged.sizes.is_empty()
+      none => not options.summary
+    }
+  }
+
+  claim before print_summary(_, printed) {
+    any diff_lines(_, _, summary) returned _ {
+      summary is some(whole) and identical(whole, printed)
+    }
+  }
+
+  claim if succeeds and options.summary { print_summary returned _ }
 
   queue = Queue.open(options.queue?.path())
   index = lookups.open(grants.readable(options.index.path()))

@@ -1,5 +1,6 @@
 // Gathers the layers of a whole queue, and words its summary.
 import ./diffs { Diff }
+import ./digests { Digest }
 import ./manifests { Stack }
 
 pub type Summary {
@@ -14,6 +15,17 @@ pub type Summary {
 pub fn Summary.new() -> Summary { Summary {} }
 
 pub fn Summary.add_stack(edit self, stack: Stack) {
+  claim @stacks == old @stacks + 1 and @refused == old @refused
+
+  // It gains the stack's layers and no others, and keeps the larger of two sizes.
+  claim every digest: Digest {
+    @merged.sizes.get(digest) == match ((old @merged).sizes.get(digest), stack.sizes.get(digest)) {
+      (some(had), some(listed)) => some(max(had, listed))
+      (had, none) => had
+      (none, listed) => listed
+    }
+  }
+
   @stacks += 1
   for digest, size in stack.sizes {
     edit largest = @merged.sizes.get_or_insert(digest, size)
@@ -25,6 +37,12 @@ pub fn Summary.add_refusal(edit self) { @refused += 1 }
 
 // `diff` is the comparison of the merged stack.
 pub fn report(summary: Summary, diff: Diff) -> Text {
+  // A Diff has each layer once, and its total is the sum of these sizes.
+  claim result.bytes
+    == "summary\n  stacks: {summary.stacks}\n  refused: {summary.refused}\n".bytes
+      + diffs.sized_lines("missing", diff.missing)
+      + "  bytes to copy: {diff.bytes_to_copy}\n".bytes
+
   var text = heading(summary)
   for digest, size in diff.missing { text.add("  missing {digest} {size}\n") }
   text + "  bytes to copy: {diff.bytes_to_copy}\n"
@@ -33,6 +51,11 @@ pub fn report(summary: Summary, diff: Diff) -> Text {
 // The summary if the index couldn't answer. It has no number for a total, which the copy job would
 // take for the truth.
 pub fn unknown_report(summary: Summary) -> Text {
+  claim result.bytes
+    == "summary\n  stacks: {summary.stacks}\n  refused: {summary.refused}\n".bytes
+      + diffs.sized_lines("unknown", summary.merged.sizes)
+      + "  bytes to copy: unknown\n".bytes
+
   var text = heading(summary)
   for digest, size in summary.merged.sizes { text.add("  unknown {digest} {size}\n") }
   text + "  bytes to copy: unknown\n"
