@@ -65,3 +65,55 @@ A run that's spoiled or stuck:
 - **Killing the runtime's helper ends the run** with 101, and with no summary of the work so far.
 - **Every later stack is unknown** once a link to the folder is moved, or the index crashes after the
   program's own folder has been deleted.
+
+## 2027-01-07, of b6f7dcc
+This looked where the review above didn't. The code is the same, so that one's findings still stand.
+Two more bugs: one loses data in an unusual setup, and one stalls a large, busy index.
+
+Tried on the built program, with nothing wrong:
+- An index of 62 million digests (4.5 GB) under every command, one `add` of 32 million, and a summary
+  of 16 million layers.
+- On the release build, four builds with their differs and two replacers, all at once for 150 s: 9,564
+  changes, 2,797 replacements, 605 killed commands and 2,000 kills of the index.
+- One differ through 11,443 kills of an idle index, and one through 6,001 kills during lookups, whose
+  memory and descriptors stayed level. Writers that are killed as they wait for the lock. `nohup` and
+  other ignored signals. A kill, or a swap of the folder, while a named pipe has no writer yet.
+- The release from before `remove` (dca6d24), sharing an index with this one.
+- Input from sockets, here-strings, /dev/fd, and deleted or partly read files. Repeated JSON keys and
+  sizes with a point. Odd spellings of the folder, and read-only files and folders.
+
+Not tried: several users, a network file system, and a disk that's really full.
+
+### Bugs
+`d` is as above.
+
+1. **`add` exits with 0 but is lost, or damages the index, if two folders share its file by a hard link.**
+   - Input: `d 1 | main create --into s; cp -al s t`, and then
+     `d 2 | main add --into s & d 3 | main add --into t; wait`.
+   - Right: layer 2 is shared in `s` and layer 3 in `t`, or else an `add` is refused. Rule 7 in NOTES.md
+     says that an `add` that has succeeded stays, and nothing warns against a linked copy.
+   - Seen: both exited with 0 in all of 100 runs. In 52, `diff --index s` then called layer 2 `missing`,
+     with exit code 0. In 18 the file had lost layer 3, and in 7 it was damaged, so `diff` couldn't start.
+2. **After a `replace` among busy builds, builds and differs stall for over a minute.**
+   - Input: an index of 40 million digests, a running differ, and 16 loops of
+     `d 2 | main add --into s`. Run `mark`, and then `replace` with the same 40 million. This had 4 cores.
+   - Right: an `add` takes about as long as before, and a report waits for one rebuild. README.md says
+     that builds and differs can go on, and NOTES.md that `replace` "holds others up only as it starts,
+     and as it copies the changes since its mark".
+   - Seen: once `replace` had taken effect, an `add` took 82 s, where the slowest had taken 23 s. A report
+     took 82 s too, against 26 s with no builds. In a run with 20 million, a reader couldn't get the
+     folder's lock for 35 s on end, and had never waited 0.1 s before the replacement.
+
+### For the owner to decide
+- **A suspended differ can stop every build.** After Ctrl-Z's signal to a busy differ, `add` hung with
+  no message in 9 of 60 tries (each given 3 s).
+- **`flock FOLDER main add --into FOLDER` hangs** with no message (tried for 5 s). The program locks the
+  folder itself, which README.md doesn't say, so a script that guards it that way waits for itself.
+- **A hard-linked copy follows the index only until the first `replace`.** After that, a differ on the
+  copy called a removed layer shared and an added one missing, with no warning.
+- **A move that seems harmless spoils the run at the next crash.** Rename the differ's working folder,
+  with a relative `--index`, or move the index's folder and leave a link to it. Reports stay right until
+  the index crashes, and from then on stacks are unknown.
+- **A relative FOLDER can't be used if a folder above the working one can't be searched.** The reasons
+  given mislead: `add` says that it "didn't exist when the program started", and `diff` asks if a link
+  has moved.
