@@ -1,13 +1,7 @@
 # Notes
 
 ## Open questions about the spec
-- **Which moment does the summary describe?** The ticket says "that the store lacks", but the store
-  can change while a queue runs. Adding up the reports could call a stored layer missing (rule 1), or
-  leave out one that's been removed since. So the index is asked about every layer again when the
-  queue ends, and the summary can differ from the reports above it.
-- **What if the index can't answer for the summary?** The ticket doesn't say. As in an unknown stack's
-  report, each layer is printed as `unknown DIGEST SIZE`, with `bytes to copy: unknown`, and the exit
-  code is 1. A total of its `missing` lines would be 0, and tell the copy job that there's nothing to do.
+None.
 
 ## Rules that must always hold
 1. A stored layer is never reported as missing. While the index is being rebuilt, a lookup waits, and
