@@ -576,3 +576,61 @@ test "the summary matches a simple model" (stored: List<Few>, stacks: List<List<
     expect_summary(queue, "{expected}  bytes to copy: {total}\n")
   })
 }
+
+test "two indexes of the same layers each have their own changes and marks" with scenarios {
+  (one, two, three) = (digest(1), digest(2), digest(3))
+  (four, five, six) = (digest(4), digest(5), digest(6))
+  web = manifest("web", [(1, 100), (2, 200), (3, 300), (4, 400), (5, 500)])
+  with_tool(() => {
+    for folder in ["s", "t"] {
+      expect run_command("create --into {folder}", input: list_of([1, 4])) == CommandResult {}
+    }
+
+    write_file("q", "{web}\n")
+    write_file("t/q", "{web}\nbad\n{manifest("db", [(2, 200), (6, 600)])}\n")
+    expect run_command("mark --into s") == CommandResult { stdout: "1\n" }
+    expect run_command("add --into s", input: list_of([2])) == CommandResult {}
+    expect run_command("add --into t", input: list_of([3])) == CommandResult {}
+    expect run_command("replace --into t --since 1", input: list_of([5]))
+      == refusal("t: that isn't the index's newest mark")
+    expect run_command("replace --into s --since 1 --count 2", input: list_of([1, 5]))
+      == CommandResult {}
+    expect run_command("remove --into s", input: list_of([1])) == CommandResult {}
+    expect run_command("diff --index s q") == CommandResult {
+      stdout: """
+        stack web
+          shared {two}
+          shared {five}
+          missing {one} 100
+          missing {three} 300
+          missing {four} 400
+          bytes to copy: 800
+
+        """,
+    }
+
+    summed = run_command("diff --index t --summary t/q")
+    expect summed.exit_code == 1 and summed.stderr.contains("line 2: the manifest was refused")
+    expect summed.stdout == """
+      stack web
+        shared {one}
+        shared {three}
+        shared {four}
+        missing {two} 200
+        missing {five} 500
+        bytes to copy: 700
+      stack db
+        missing {two} 200
+        missing {six} 600
+        bytes to copy: 800
+      summary
+        stacks: 2
+        refused: 1
+        missing {two} 200
+        missing {five} 500
+        missing {six} 600
+        bytes to copy: 1300
+
+      """
+  })
+}
