@@ -355,8 +355,8 @@ def test_add_notices_what_changes_while_it_checks_the_file():
             assert look_up(index) == (expected or {1, 2, 3, 4}), change
 
 
-def can_lock(folder):
-    descriptor = os.open(folder, os.O_RDONLY)
+def is_unlocked(path):
+    descriptor = os.open(path, os.O_RDONLY)
     try:
         fcntl.flock(descriptor, fcntl.LOCK_EX | fcntl.LOCK_NB)
         return True
@@ -364,6 +364,16 @@ def can_lock(folder):
         return False
     finally:
         os.close(descriptor)
+
+
+def can_lock(folder):
+    return is_unlocked(folder) and is_unlocked(folder / "digests")
+
+
+def linked_copy(folder):
+    copy = new_folder()
+    os.link(folder / "digests", copy / "digests")
+    return copy
 
 
 class Store:
@@ -478,6 +488,59 @@ def test_nothing_that_comes_during_a_change_is_lost():
     check(lambda folder: mark(folder) - 2, replacing, 0, {2, 3, 4, 5})
 
 
+def stored_in(folder):
+    with open_index(folder) as index:
+        return look_up(index)
+
+
+def test_commands_through_linked_folders_act_as_if_they_took_turns():
+    """Runs each command through a linked copy at each step of each other."""
+
+    def commands(layer):
+        return [
+            lambda folder: append(folder, [layer + 10]),
+            lambda folder: remove(folder, [layer]),
+            mark,
+            lambda folder: replace(folder, 1, [layer + 20]),
+            stored_in,
+        ]
+
+    def start():
+        folder = new_folder()
+        assert (create(folder, [1, 2, 3]), mark(folder)) == (0, 1)
+        return folder, linked_copy(folder)
+
+    def state(folders):
+        return [stored_in(folder) for folder in folders], [mark(folder) for folder in folders]
+
+    for work, other in itertools.product(commands(1), commands(2)):
+        folder, copy = start()
+        result = work(folder)
+        in_turn = [(result, [other(copy)], state([folder, copy]))]
+        folder, copy = start()
+        others = [other(copy)]
+        in_turn.append((work(folder), others, state([folder, copy])))
+
+        for at in itertools.count():
+            folder, copy = start()
+            others = []
+            result, chances = while_writing(
+                lambda: work(folder), copy, lambda chance: chance == at and others.append(other(copy))
+            )
+            if at == len(chances):
+                assert at > 3, chances
+                break
+            outcome = result, others, state([folder, copy])
+            assert outcome in in_turn, (at, chances, outcome)
+
+
+def test_an_answer_has_all_that_was_stored_through_a_linked_folder():
+    store = Store([1])
+    with open_index(linked_copy(store.folder)) as index:
+        answer, chances = while_writing(lambda: look_up(index), store.folder, lambda chance: store.add())
+    assert answer == store.layers and len(chances) < len(LAYERS) - 1, (chances, answer)
+
+
 def test_a_rebuild_that_runs_out_of_memory_or_cannot_read_gives_no_answers():
     early, late = frozenset(range(1, 11)), frozenset(range(11, 30))
     for is_catching_up in [False, True]:
@@ -509,4 +572,6 @@ test_no_draft_that_was_cut_off_gets_in_the_way()
 test_add_notices_what_changes_while_it_checks_the_file()
 test_an_answer_has_all_that_was_stored_before_it_was_given()
 test_nothing_that_comes_during_a_change_is_lost()
+test_commands_through_linked_folders_act_as_if_they_took_turns()
+test_an_answer_has_all_that_was_stored_through_a_linked_folder()
 test_a_rebuild_that_runs_out_of_memory_or_cannot_read_gives_no_answers()
