@@ -31,6 +31,7 @@ None.
 17. The summary's bytes to copy equal the sum of the sizes on its `missing` lines. An unknown summary
     has no such lines, and no number.
 18. Without `--summary`, `diff` prints only its reports, and its memory doesn't grow with the queue.
+19. A change that exited with 0 lasts, whichever linked folder it was made through.
 
 ## Other rules
 - Any algorithm name of OCI's form counts: lowercase letters and digits, in parts joined by one of

@@ -69,29 +69,38 @@ static int read_header(int file, IndexPosition *end) {
   return HEADER_SIZE <= end->offset && end->offset <= (uint64_t)status.st_size ? 0 : INDEX_DAMAGED;
 }
 
-// Opens the folder, and waits for its lock, which lasts until *folder is closed.
-static int lock_folder(const char *path, int lock_kind, int *folder) {
-  *folder = open(path, O_RDONLY | O_DIRECTORY | O_CLOEXEC);
-  if (*folder < 0) return errno;
-  while (flock(*folder, lock_kind) != 0) {
-    int error = errno;
-    if (error == EINTR) continue;
-    close(*folder);
-    return error;
+static int wait_for_lock(int file, int lock_kind) {
+  while (flock(file, lock_kind) != 0) {
+    if (errno != EINTR) return errno;
   }
 
   return 0;
 }
 
-// Opens the file and reads where its body ends. The caller holds the folder's lock, so that the
-// header isn't rewritten meanwhile.
+// Opens the folder, and waits for its lock, which lasts until *folder is closed.
+static int lock_folder(const char *path, int lock_kind, int *folder) {
+  *folder = open(path, O_RDONLY | O_DIRECTORY | O_CLOEXEC);
+  if (*folder < 0) return errno;
+  int error = wait_for_lock(*folder, lock_kind);
+  if (error) close(*folder);
+  return error;
+}
+
+// Opens the file, locks it until *stream is closed, and reads where its body ends. The caller holds
+// the folder's lock, but that guards only the name, since another folder may link to the same file.
 static int open_file(int folder, int access, FILE **stream, IndexPosition *end) {
   int file = openat(folder, FILE_NAME, access | O_CLOEXEC);
   if (file < 0) return errno == ENOENT ? INDEX_ABSENT : errno;
-  int error = read_header(file, end);
+  int error = wait_for_lock(file, access == O_RDONLY ? LOCK_SH : LOCK_EX);
+  if (!error) error = read_header(file, end);
   if (!error && !(*stream = fdopen(file, access == O_RDONLY ? "r" : "r+"))) error = errno;
   if (error) close(file);
   return error;
+}
+
+// Lets others go ahead, and leaves both open.
+static int unlock(int folder, FILE *stream) {
+  return flock(fileno(stream), LOCK_UN) == 0 && flock(folder, LOCK_UN) == 0 ? 0 : errno;
 }
 
 static void advance(IndexPosition *position, const char *bytes, size_t size) {
@@ -163,8 +172,8 @@ typedef struct {
 
 // The index's file, checked up to its end, and kept from everyone else until it's closed.
 typedef struct {
-  int folder;  // Locked.
-  FILE *stream;
+  int folder;    // Locked.
+  FILE *stream;  // Locked.
   IndexPosition end;
   Mark newest;
 } Writer;
@@ -271,7 +280,11 @@ int index_file_open_locked(const char *path, int *lock, FILE **stream, IndexPosi
 int index_file_open(const char *path, FILE **stream, IndexPosition *end) {
   int lock;
   int error = index_file_open_locked(path, &lock, stream, end);
-  if (!error) close(lock);  // The body never changes, so a long read needn't hold up an append.
+  if (error) return error;
+
+  // The body never changes, so a long read needn't hold up an append.
+  if ((error = unlock(lock, *stream))) fclose(*stream);
+  close(lock);
   return error;
 }
 
@@ -410,12 +423,12 @@ int index_draft_begin_replacement(const char *path, uint64_t since, IndexDraft *
     return ENOMEM;
   }
 
-  // The draft takes over the folder and the old file, and lets go of the lock.
+  // The draft takes over the folder and the old file, and lets go of their locks.
   *draft = (IndexDraft){.folder = old.folder, .end = index_file_start(), .path = strdup(path),
                         .replaced = old.stream, .since = since};
   error = draft->path ? check_mark(old.newest, since) : ENOMEM;
   if (!error) error = open_replacement(draft);
-  if (!error && flock(draft->folder, LOCK_UN) != 0) error = errno;
+  if (!error) error = unlock(draft->folder, draft->replaced);
   if (error) index_draft_close(draft);
   else *result = draft;
   return error;
@@ -438,8 +451,8 @@ static int copy_change(void *context, const char *digest, bool is_stored) {
   return write_lines(draft->stream, &draft->end, is_stored ? ADDITION : REMOVAL, &digest, 1);
 }
 
-// The changes go below the list, so they overrule it. The lock is held from before they're copied
-// until the old file is gone, so none can come between.
+// The changes go below the list, so they overrule it. The locks are held from before they're copied
+// until the old file has lost its name, so none can come between.
 static int publish_replacement(IndexDraft *draft) {
   // The list may be long, so it's synced before anyone has to wait.
   if (fflush(draft->stream) != 0 || fsync(fileno(draft->stream)) != 0) return errno;

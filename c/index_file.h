@@ -15,6 +15,8 @@
 //
 // A lost or altered line would make a stored layer look missing, so a file that doesn't match its
 // header is refused as a whole.
+//
+// Whoever reads the header or writes takes an flock on the folder, and then one on the file.
 #pragma once
 #include <stdbool.h>
 #include <stddef.h>
@@ -80,7 +82,7 @@ int index_file_mark(const char *folder, uint64_t *number);
 // Opens the file to read, and finds where its body ends now. The caller closes *stream.
 int index_file_open(const char *folder, FILE **stream, IndexPosition *end);
 
-// The same, but appends wait until the caller closes the descriptor *lock.
+// The same, but appends wait until the caller has closed both *stream and the descriptor *lock.
 int index_file_open_locked(const char *folder, int *lock, FILE **stream, IndexPosition *end);
 
 // Is told that a digest was added, or else removed. Returns 0 or an error.
