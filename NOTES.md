@@ -32,6 +32,7 @@ None.
     has no such lines, and no number.
 18. Without `--summary`, `diff` prints only its reports, and its memory doesn't grow with the queue.
 19. A change that exited with 0 lasts, whichever linked folder it was made through.
+20. `diff` never works through a queue file that's also its own output.
 
 ## Other rules
 - Any algorithm name of OCI's form counts: lowercase letters and digits, in parts joined by one of
@@ -47,6 +48,8 @@ None.
   last line, which needs no newline.
 - If a last line grows after it was refused, the rest of that line is skipped, since it has had its
   refusal. If it grows after it was reported, the rest is another manifest, with the same line number.
+- If `diff` can't tell whether an output is its queue, as when the file's path is over 4 KB long, it
+  exits with 2.
 - An unknown stack counts in the summary's `stacks`, and its layers are asked about again with the
   rest. The exit code is still 1, even if the summary then has an answer for them.
 - A layer's size and place in the summary come from every stack that lists it, even one whose report

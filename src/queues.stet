@@ -1,8 +1,9 @@
 // Reads the lines of a queue that may grow meanwhile. An io.Reader wouldn't do for a file, since it
 // stops at the size that the file had at the start.
+import error
 import io
 import streams { LineReader }
-import system { Stdin }
+import system { Stat, Stdin }
 import unix { Terminal }
 
 const byte_order_mark: [u8; 3] = [0xef, 0xbb, 0xbf]
@@ -28,14 +29,29 @@ type Source =
   | stdin                  // This may be a file too, but one that can only be read in order.
   | stream(io.Reader)      // A pipe or a terminal, whose first end is final.
 
+// Fails if what's printed would go into this queue, since it would be read back without end.
+fn refuse_if_output(queue: Stat) {
+  if queue.kind is not :file { return }
+  if io.stat("/dev/stdout") is some(output) and output.is_same_file(queue) {
+    fail error.other("the queue is also standard output, so it wasn't read")
+  }
+
+  if io.stat("/dev/stderr") is some(messages) and messages.is_same_file(queue) {
+    fail error.other("the queue is also standard error, so it wasn't read")
+  }
+}
+
 fn Source.open(path: Path?) -> Source {
   if path is some(name) {
     file = io.open(name)
     stat = file.stat()
+    refuse_if_output(stat)
     if stat.kind is not :file { return :stream(file.into_reader()) }
     return :file(GrowingFile { file, largest_size: stat.size })
   }
 
+  // `stat_file` would miss a file that's partly read, or open for writing too.
+  if io.stat("/dev/stdin") is some(stat) { refuse_if_output(stat) }
   if Stdin.stat_file() is :ok(stat) { return :redirected(stat.size) }
   if Terminal.is_terminal(:input) { :stream(io.stdin()) } else { :stdin }
 }
@@ -71,7 +87,8 @@ pub type Queue {
   dropped_line: Int = 0,
 }
 
-// Takes standard input if there's no path. It reads nothing yet.
+// Takes standard input if there's no path. It reads nothing yet, and refuses a regular file that's
+// also standard output or standard error.
 pub fn Queue.open(path: Path?) -> Queue { Queue { source: Source.open(path) } }
 
 // Returns the next line without its ending, or none if a fresh look finds nothing more. A last line
