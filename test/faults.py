@@ -488,6 +488,31 @@ def test_nothing_that_comes_during_a_change_is_lost():
     check(lambda folder: mark(folder) - 2, replacing, 0, {2, 3, 4, 5})
 
 
+def test_a_replacement_never_undoes_a_change_of_permissions():
+    changes = [lambda file: os.chmod(file, 0o666)]
+    if os.geteuid() == 0:
+        changes.append(lambda file: os.chown(file, -1, 54321))
+
+    for change in changes:
+        for at in itertools.count():
+            folder, given = new_folder(), []
+            assert (create(folder, [1]), mark(folder)) == (0, 1)
+            file = folder / "digests"
+            file.chmod(0o660)
+
+            def write_at(chance):
+                if chance == at:
+                    change(file)
+                    given.append((file.stat().st_mode, file.stat().st_gid))
+
+            error, chances = while_writing(lambda: replace(folder, 1, [2]), folder, write_at)
+            if at == len(chances):
+                assert error == 0 and at > 3, chances
+                break
+            assert given == [(file.stat().st_mode, file.stat().st_gid)], (at, chances)
+            assert stored_in(folder) == ({1} if error else {2}), (at, chances)
+
+
 def stored_in(folder):
     with open_index(folder) as index:
         return look_up(index)
@@ -572,6 +597,7 @@ test_no_draft_that_was_cut_off_gets_in_the_way()
 test_add_notices_what_changes_while_it_checks_the_file()
 test_an_answer_has_all_that_was_stored_before_it_was_given()
 test_nothing_that_comes_during_a_change_is_lost()
+test_a_replacement_never_undoes_a_change_of_permissions()
 test_commands_through_linked_folders_act_as_if_they_took_turns()
 test_an_answer_has_all_that_was_stored_through_a_linked_folder()
 test_a_rebuild_that_runs_out_of_memory_or_cannot_read_gives_no_answers()
