@@ -33,6 +33,7 @@ None.
 18. Without `--summary`, `diff` prints only its reports, and its memory doesn't grow with the queue.
 19. A change that exited with 0 lasts, whichever linked folder it was made through.
 20. `diff` never works through a queue file that's also its own output.
+21. `replace` never takes away the rights of the index's group.
 
 ## Other rules
 - Any algorithm name of OCI's form counts: lowercase letters and digits, in parts joined by one of
@@ -65,7 +66,9 @@ None.
 - `replace` checks the index and the mark before it reads its list, and again afterward.
 - Several `replace` commands may run at once. The first to finish with the newest mark takes effect.
 - `replace` is refused if another index, or even a copy, has taken its index's place while it ran.
-- A replaced file keeps its read and write permissions, but belongs to whoever ran `replace`.
+- `replace` looks at the index's permissions before it reads its list, and again afterward. If they
+  change in the moments after that, it's refused, and can be run again.
+- An index that has an access list keeps it. It's replaced only by a user who can keep its group.
 - A mark whose number couldn't be printed still counts, and so overtakes the one before it.
 - An index that's lost or damaged during a run makes stacks unknown, and the queue goes on.
 - A symbolic link that's moved isn't followed. Stacks are then unknown until the differ is started

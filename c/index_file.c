@@ -37,6 +37,7 @@ const char *index_strerror(int error) {
   if (error == INDEX_WRONG_MARK) return "that isn't the index's newest mark";
   if (error == INDEX_USED_MARK) return "a replacement has already used up that mark";
   if (error == INDEX_SWAPPED) return "another index has taken the place of the one with that mark";
+  if (error == INDEX_WRONG_PERMISSIONS) return "the index's mode or group has just changed";
   return strerror(error);
 }
 
@@ -407,7 +408,7 @@ static int open_replacement(IndexDraft *draft) {
   remove_dead_replacements(draft->folder);
   // It gets the old file's permissions, whatever the umask, or builds might be unable to add to it.
   mode_t mask = umask(0);
-  int error = create_draft_file(draft, old.st_mode & 0666);
+  int error = create_draft_file(draft, old.st_mode & 0777);
   umask(mask);
   if (error) return error;
   return flock(fileno(draft->stream), LOCK_EX | LOCK_NB) == 0 ? 0 : errno;
@@ -434,6 +435,8 @@ int index_draft_begin_replacement(const char *path, uint64_t since, IndexDraft *
   return error;
 }
 
+const char *index_draft_name(const IndexDraft *draft) { return draft->name; }
+
 int index_draft_write(IndexDraft *draft, const char *const *digests, size_t count) {
   return write_lines(draft->stream, &draft->end, ADDITION, digests, count);
 }
@@ -451,6 +454,14 @@ static int copy_change(void *context, const char *digest, bool is_stored) {
   return write_lines(draft->stream, &draft->end, is_stored ? ADDITION : REMOVAL, &digest, 1);
 }
 
+static int check_permissions(FILE *draft, FILE *replaced) {
+  struct stat new, old;
+  if (fstat(fileno(draft), &new) != 0 || fstat(fileno(replaced), &old) != 0) return errno;
+  bool does_group_matter = (old.st_mode & S_IRWXG) >> 3 != (old.st_mode & S_IRWXO);
+  if (does_group_matter && new.st_gid != old.st_gid) return INDEX_WRONG_PERMISSIONS;
+  return (new.st_mode & 0777) == (old.st_mode & 0777) ? 0 : INDEX_WRONG_PERMISSIONS;
+}
+
 // The changes go below the list, so they overrule it. The locks are held from before they're copied
 // until the old file has lost its name, so none can come between.
 static int publish_replacement(IndexDraft *draft) {
@@ -464,6 +475,7 @@ static int publish_replacement(IndexDraft *draft) {
   if (!error && !is_same_file(old.stream, draft->replaced)) error = INDEX_SWAPPED;
   if (!error) error = write_mark(draft->stream, &draft->end, USED_MARK, draft->since);
   if (!error) error = index_file_read(old.stream, &old.newest.line, old.end, copy_change, draft);
+  if (!error) error = check_permissions(draft->stream, old.stream);
   if (!error) error = put_in_place(draft, old.folder);
   if (!error) remove_dead_replacements(old.folder);
   writer_close(&old);

@@ -32,6 +32,7 @@ enum {
   INDEX_WRONG_MARK = -5,
   INDEX_USED_MARK = -6,
   INDEX_SWAPPED = -7,
+  INDEX_WRONG_PERMISSIONS = -8,
 };
 
 const char *index_strerror(int error);
@@ -55,14 +56,18 @@ typedef struct IndexDraft IndexDraft;
 int index_draft_begin(const char *folder, IndexDraft **draft);
 
 // Begins a draft that's to replace the folder's index, which stays in use meanwhile. Fails unless
-// that's sound, and `since` is its newest mark and isn't used up. It clears the process's umask for
-// a moment.
+// that's sound, and `since` is its newest mark and isn't used up. The draft gets the index's mode,
+// for which the process's umask is cleared for a moment. It's up to the caller to give it the group.
 int index_draft_begin_replacement(const char *folder, uint64_t since, IndexDraft **draft);
+
+// The name of the draft's file, in the index's folder.
+const char *index_draft_name(const IndexDraft *draft);
 
 int index_draft_write(IndexDraft *draft, const char *const *digests, size_t count);
 
 // Makes the draft the folder's index, durably. A replacement checks the index and the mark again,
-// and takes over every change since the mark.
+// and takes over every change since the mark. It fails unless the draft has the index's mode, and its
+// group too if that has other rights than everyone else.
 int index_draft_publish(IndexDraft *draft);
 
 // Frees the draft, and removes its file unless it was published.

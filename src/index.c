@@ -36,6 +36,8 @@ static StetOutcome index_Draft_begin_replacement(Text folder, int64_t since, Ste
 
 static void index_free_Draft(Draft *self) { index_draft_close((IndexDraft *)self); }
 
+static Text index_Draft_name(Draft *self) { return stet_string(index_draft_name((IndexDraft *)self)); }
+
 static StetOutcome index_Draft_write(Draft *self, TextList digests, StetOutcome ok(void)) {
   return outcome_of(index_draft_write((IndexDraft *)self, c_strings(digests), digests.size), ok);
 }

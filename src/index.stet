@@ -8,6 +8,9 @@ pub data Answer { digest: Digest, is_stored: Bool }
 // A moment in an index's history. Its first mark is 1, and each later one is one more.
 pub type Mark = Int where it >= 1
 
+// The name of an index's file, in its folder.
+pub const file_name = "digests"
+
 pub foreign type Index
 
 // An index that's still being written. If it's dropped, it leaves nothing behind.
@@ -22,10 +25,14 @@ pub port DigestIndex {
   Draft.begin_replacement(folder: grants.Writable, since: Mark) within forever
     -> ok(Draft) | failed(glue.LibraryError)
 
+  // The name of its file, in the index's folder.
+  Draft.name(self) readonly -> Text
+
   Draft.write(edit self, digests: [Digest]) within forever -> ok | failed(glue.LibraryError)
 
   // Makes the draft the folder's index, all at once. A replacement keeps every change since its
-  // mark, and uses the mark up. It fails if the mark has been overtaken or used up meanwhile.
+  // mark, and uses the mark up. It fails if the mark has been overtaken or used up meanwhile, or
+  // if the draft lacks the index's mode, or a group whose rights differ from everyone else's.
   Draft.publish(take self) keeps within forever -> ok | failed(glue.LibraryError)
 
   // Adds all of the digests or none. Fails if the folder has no index.

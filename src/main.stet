@@ -6,6 +6,7 @@
 // layerdiff diff --index FOLDER [--summary] [QUEUE]
 import cli
 import error
+import file_details
 import grants
 import io
 import system
@@ -160,15 +161,40 @@ fn begin_draft(folder: grants.Writable, into: cli.File, since: Mark?) -> Draft {
   }
 }
 
+// The files of an index and of the draft that's to take its place.
+type Replacement { index_file: io.File, draft_file: io.File }
+
+// Returns none if the index has just been lost or moved, which `Draft.publish` will report.
+fn Replacement.open(options: ReplaceOptions, draft: Draft) -> Replacement? {
+  {
+    folder = io.Folder.open_to_edit(options.into.path())
+    Replacement {
+      index_file: io.open("{options.into.path()}/{index.file_name}"),
+      draft_file: folder.open_to_write(draft.name(), create: false),
+    }
+  } catch io.Error { reason: :missing, .. } {
+    none
+  }
+}
+
+// The C code can't set a file's group from its sandbox.
+fn Replacement.keep_permissions(self, into: cli.File) {
+  if not file_details.copy_permissions(@index_file, @draft_file) {
+    fail index_error(into, "you can't give a new file the index's group, so nothing was replaced")
+  }
+}
+
 // No differ sees the index until it has the whole list, since it would call the rest missing.
 // With a mark, this replaces the folder's index, and without one it starts it. The caller grants
-// `into` as `folder`, since only there can the limits tell which option it came from.
+// `into` as `folder`, and `replace` passes its options too, since only from those can the limits
+// tell where the path came from.
 fn write_index(
   folder: grants.Writable,
   into: cli.File,
   file: cli.File?,
   count: Count?,
   since: Mark?,
+  replacing: ReplaceOptions?,
 ) {
   claim before Draft.publish {
     DigestList.next returned none and every Draft.write returned outcome { outcome is :ok }
@@ -190,6 +216,8 @@ fn write_index(
   var list =
     DigestList.open(file, if since is none { "nothing was added" } else { "nothing was replaced" })
   var draft = begin_draft(folder, into, since)
+  replacement = if replacing is some(options) { Replacement.open(options, draft) } else { none }
+  if replacement is some(files) { files.keep_permissions(into) }
 
   var batch = List<Digest>(), length = 0
   while list.next() is some(digest) {
@@ -205,6 +233,9 @@ fn write_index(
 
   check_length(length, count)
   write_batch(edit draft, batch, into)
+
+  // The index's permissions may have changed while the list was read.
+  if replacement is some(files) { files.keep_permissions(into) }
   match draft.publish() {
     :ok => io.sync_parent(into.path())  // The folder may be new.
     :failed(e) => fail index_error(into, e.message)
@@ -225,7 +256,7 @@ spec fn digests_written() -> Int { Draft.write.calls.sum(call => call.args.diges
 fn create(options: CreateOptions) {
   folder = grants.writable(options.into.path())
   tasks.isolated(
-    () => write_index(folder, options.into, options.file, options.count, none)
+    () => write_index(folder, options.into, options.file, options.count, none, none)
   ) catch tasks.StopReport(_) {
     fail error.other("the index crashed, so create it again")
   }
@@ -239,7 +270,7 @@ fn replace_index(options: ReplaceOptions) {
     parse_mark(options.since) else fail error.other("--since isn't a number that `mark` prints")
   folder = grants.writable(options.into.path())
   tasks.isolated(
-    () => write_index(folder, options.into, options.file, options.count, since)
+    () => write_index(folder, options.into, options.file, options.count, since, options)
   ) catch tasks.StopReport(_) {
     fail error.other("the index crashed, so replace it again")
   }
@@ -603,7 +634,7 @@ fn main() -> u8 {
   // Only `write_index` makes an index, and it goes by the count and the mark on the command line.
   // So only `create` starts one, and only `replace` replaces one.
   claim never uses Draft.publish except [write_index]
-  claim before write_index(_, _, _, count, since) {
+  claim before write_index(_, _, _, count, since, _) {
     match since {
       none => any cli.read<Command> returned :create(given) { given.count == count }
       some(mark) => any cli.read<Command> returned :replace(given) {

@@ -93,6 +93,14 @@ def test_rights_that_are_given_while_the_list_is_read_count_too():
         assert permissions(folder) == (0o660, OTHER), folder
 
 
+def test_root_can_replace_another_users_index_in_a_sticky_folder():
+    new_index("sticky", 0o666, OTHER, OWN)
+    os.chown("sticky/digests", OTHER, -1)
+    os.chmod("sticky", 0o1777)
+    assert run_replace(AS_ROOT, "sticky").returncode == 0
+    assert permissions("sticky") == (0o666, OTHER)
+
+
 def test_a_group_in_an_access_list_keeps_its_rights():
     nobody = 0xFFFF_FFFF
     owner, group, builds, mask, others = (1, 6, nobody), (4, 4, nobody), (8, 6, OTHER), (16, 6, nobody), (32, 0, nobody)
@@ -110,4 +118,5 @@ if os.geteuid() != 0 or subprocess.run(["env", *AS_MEMBER, "true"]).returncode !
 test_the_builds_keep_their_group()
 test_the_group_is_kept_or_makes_no_difference_or_replace_is_refused()
 test_rights_that_are_given_while_the_list_is_read_count_too()
+test_root_can_replace_another_users_index_in_a_sticky_folder()
 test_a_group_in_an_access_list_keeps_its_rights()
