@@ -566,6 +566,39 @@ def test_an_answer_has_all_that_was_stored_through_a_linked_folder():
     assert answer == store.layers and len(chances) < len(LAYERS) - 1, (chances, answer)
 
 
+def calls_around(work, folder, at, interruption):
+    """Runs the interruption at the work's chance number `at`. Returns the work's result, the calls
+    that it made while others could go ahead, and those that it made while they had to wait."""
+    free, locked, is_interrupting = [], [], False
+
+    def before_call(name, _descriptor):
+        nonlocal is_interrupting
+        if is_interrupting:
+            return 0
+        if not can_lock(folder):
+            locked.append(name)
+            return 0
+        if len(free) == at:
+            is_interrupting = True
+            assert interruption(folder) == 0
+            is_interrupting = False
+        free.append(name)
+        return 0
+
+    with watching(before_call):
+        return work(folder), free, locked
+
+
+def test_an_add_keeps_nobody_waiting_while_it_checks_a_replacement():
+    folder, listed = new_folder(), range(100, 5100)
+    assert (create(folder, [1]), mark(folder)) == (0, 1)
+    error, free, locked = calls_around(
+        lambda folder: append(folder, [2]), folder, 2, lambda folder: replace(folder, 1, listed)
+    )
+    assert (error, stored_in(folder)) == (0, {2})
+    assert (free.count(b"getline"), locked.count(b"getline")) == (2 + len(listed) + 1, 0), locked.count(b"getline")
+
+
 def test_a_rebuild_that_runs_out_of_memory_or_cannot_read_gives_no_answers():
     early, late = frozenset(range(1, 11)), frozenset(range(11, 30))
     for is_catching_up in [False, True]:
@@ -600,4 +633,5 @@ test_nothing_that_comes_during_a_change_is_lost()
 test_a_replacement_never_undoes_a_change_of_permissions()
 test_commands_through_linked_folders_act_as_if_they_took_turns()
 test_an_answer_has_all_that_was_stored_through_a_linked_folder()
+test_an_add_keeps_nobody_waiting_while_it_checks_a_replacement()
 test_a_rebuild_that_runs_out_of_memory_or_cannot_read_gives_no_answers()
