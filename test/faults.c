@@ -1,5 +1,5 @@
-// Lets faults.py watch the calls that the index makes to the C library, and make any of them fail.
-// The linker's --wrap sends them here.
+// Lets faults.py watch the calls that the index makes to the C library and to its set, and make any
+// of them fail. The linker's --wrap sends them here.
 #define _DEFAULT_SOURCE
 #include <errno.h>
 #include <stdio.h>
@@ -23,6 +23,7 @@ static int skip_sync(int file) { return (void)file, 0; }
 
 WRAP(void *, calloc, (size_t count, size_t size), (count, size), -1, NULL)
 WRAP(void *, realloc, (void *old, size_t size), (old, size), -1, NULL)
+WRAP(int, digest_set_add, (void *set, const char *digest), (set, digest), -1, ENOMEM)
 WRAP(int, flock, (int file, int kind), (file, kind), file, -1)
 WRAP(int, fsync, (int file), (file), file, -1)
 WRAP(int, ftruncate, (int file, off_t size), (file, size), file, -1)

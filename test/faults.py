@@ -19,6 +19,7 @@ from harness import add, digest
 SECTOR = 512
 INDEX_ABSENT, INDEX_DAMAGED, INDEX_WRONG_MARK, INDEX_USED_MARK = -1, -2, -5, -6
 LAYERS = range(1, 31)
+BULK = range(10_000, 10_010)  # These digests are so long that each stands for thousands of lines.
 
 Hook = ctypes.CFUNCTYPE(ctypes.c_int, ctypes.c_char_p, ctypes.c_int)
 Reply = ctypes.CFUNCTYPE(None, ctypes.c_void_p, ctypes.c_char_p, ctypes.c_bool)
@@ -57,7 +58,7 @@ def watching(before_call):
 
 
 def c_digests(numbers):
-    texts = [digest(number).encode() for number in numbers]
+    texts = [b"x" * 300_000 * (number in BULK) + digest(number).encode() for number in numbers]
     return (ctypes.c_char_p * len(texts))(*texts), ctypes.c_size_t(len(texts))
 
 
@@ -599,6 +600,79 @@ def test_an_add_keeps_nobody_waiting_while_it_checks_a_replacement():
     assert (free.count(b"getline"), locked.count(b"getline")) == (2 + len(listed) + 1, 0), locked.count(b"getline")
 
 
+def test_whatever_changes_nobody_waits_for_a_long_read_and_nothing_is_loaded_twice():
+    def swap_file(folder):
+        other = new_folder()
+        assert (create(other, [1, *BULK]), mark(other)) == (0, 1)
+        os.rename(other / "digests", folder / "digests")
+        return 0
+
+    long_changes = [
+        lambda folder: replace(folder, 1, [1, *BULK]),
+        swap_file,
+        lambda folder: append(folder, BULK),
+        lambda folder: remove(linked_copy(folder), BULK),
+    ]
+
+    def begin_replacement(folder):
+        draft = ctypes.c_void_p()
+        if not C.index_draft_begin_replacement(bytes(folder), ctypes.c_uint64(1), ctypes.byref(draft)):
+            C.index_draft_close(draft)
+
+    works = [
+        lambda folder: append(folder, [2]),
+        lambda folder: remove(folder, [2]),
+        mark,
+        begin_replacement,
+        stored_in,
+        lambda folder: look_up(running),
+    ]
+
+    for work, change in itertools.product(works, long_changes):
+        for at in itertools.count():
+            folder = new_folder()
+            assert (create(folder, [3]), mark(folder)) == (0, 1)
+            with open_index(folder) as running:
+                assert look_up(running) == {3}
+                result, free, locked = calls_around(work, folder, at, change)
+            if at == len(free):
+                break
+
+            case = (works.index(work), long_changes.index(change), at, free, locked)
+            assert result in [None, 0, 2, stored_in(folder)], (result, case)
+            assert locked.count(b"getline") == 0, case
+            # The old file and the new one are each gone through once. A lookup may skim the new one first.
+            most = 2 + len(BULK) + 2
+            assert free.count(b"digest_set_add") <= most, case
+            assert free.count(b"getline") <= most * (2 if isinstance(result, frozenset) else 1), case
+
+
+def test_a_stream_of_long_changes_keeps_no_command_from_ending():
+    for work, expected in [(lambda folder: append(folder, [2]), 0), (stored_in, {1})]:
+        folder = new_folder()
+        assert create(folder, [1]) == 0
+
+        def write_at(chance):
+            assert chance < 200, "the writers kept it from ending"
+            assert append(folder, BULK[:1]) == 0
+
+        assert while_writing(lambda: work(folder), folder, write_at)[0] == expected
+
+
+def test_damage_in_a_long_change_is_still_refused():
+    def damage(folder):
+        file = folder / "digests"
+        file.write_bytes(file.read_bytes().replace(b"xs", b"ys", 1))
+        return 0
+
+    for change in [lambda folder: replace(folder, 1, BULK), lambda folder: append(folder, BULK)]:
+        for work in [lambda folder: append(folder, [2]), stored_in]:
+            folder = new_folder()
+            assert (create(folder, [1]), mark(folder)) == (0, 1)
+            result, _, _ = calls_around(work, folder, 2, lambda folder: change(folder) or damage(folder))
+            assert result == INDEX_DAMAGED
+
+
 def test_a_rebuild_that_runs_out_of_memory_or_cannot_read_gives_no_answers():
     early, late = frozenset(range(1, 11)), frozenset(range(11, 30))
     for is_catching_up in [False, True]:
@@ -617,7 +691,7 @@ def test_a_rebuild_that_runs_out_of_memory_or_cannot_read_gives_no_answers():
                 assert run.result == early | late
                 assert {"calloc", "realloc", "getline"} <= set(run.calls)
                 break
-            is_memory = run.calls[failing] in ["calloc", "realloc"]
+            is_memory = run.calls[failing] in ["calloc", "realloc", "digest_set_add"]
             assert run.result == (errno.ENOMEM if is_memory else errno.EIO), (run.calls, run.result)
 
 
@@ -634,4 +708,7 @@ test_a_replacement_never_undoes_a_change_of_permissions()
 test_commands_through_linked_folders_act_as_if_they_took_turns()
 test_an_answer_has_all_that_was_stored_through_a_linked_folder()
 test_an_add_keeps_nobody_waiting_while_it_checks_a_replacement()
+test_whatever_changes_nobody_waits_for_a_long_read_and_nothing_is_loaded_twice()
+test_a_stream_of_long_changes_keeps_no_command_from_ending()
+test_damage_in_a_long_change_is_still_refused()
 test_a_rebuild_that_runs_out_of_memory_or_cannot_read_gives_no_answers()
