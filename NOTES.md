@@ -60,7 +60,9 @@ None.
   a rebuild isn't read.
 - A lookup waits for a rebuild, for `create`, or for a change that's being written, however long it
   takes. `replace` holds others up only as it starts, and as it copies the changes since its mark.
-- A change doesn't wait for a rebuild, but only while the differ reads what was changed during it.
+- A change doesn't wait for a rebuild, or for another command's check of the file, but only while they
+  read the last 64 KB that came meanwhile. One that has fallen further behind four times in a row reads
+  all the rest while changes wait.
 - Only `create` starts an index.
 - A change counts as after a mark if it's written after it, even if its command started earlier.
 - `replace` checks the index and the mark before it reads its list, and again afterward.

@@ -40,15 +40,32 @@ static int remember(void *set, const char *digest, bool is_stored) {
   return 0;
 }
 
+static void forget_all(DigestIndex *index) {
+  digest_set_clear(&index->stored);
+  index->loaded = index_file_start();
+}
+
 // After an error, nothing that was read can be trusted, so the index is left empty.
 static int load(DigestIndex *index, FILE *stream, IndexPosition end) {
   int error = index_file_read(stream, &index->loaded, end, remember, &index->stored);
-  if (error) {
-    digest_set_clear(&index->stored);
-    index->loaded = index_file_start();
-  }
-
+  if (error) forget_all(index);
   return error;
+}
+
+static int skip(void *context, const char *digest, bool is_stored) {
+  (void)context, (void)digest, (void)is_stored;
+  return 0;
+}
+
+// A file that has replaced the old one doesn't continue its checksum. Skimming the rest shows that
+// much sooner than loading it would.
+static int forget_if_replaced(DigestIndex *index, FILE *stream, IndexPosition end) {
+  IndexPosition position = index->loaded;
+  if (position.offset == index_file_start().offset) return 0;
+  int error = index_file_read(stream, &position, end, skip, NULL);
+  if (error != INDEX_DAMAGED) return error;
+  forget_all(index);
+  return 0;
 }
 
 // Reads whatever the index doesn't have yet: all of the file at first, and later what was appended.
@@ -60,36 +77,42 @@ static int catch_up(DigestIndex *index) {
   if (error) return error;
   index->has_opened_file = true;
 
-  bool is_resuming = index->loaded.offset != index_file_start().offset;
-  error = load(index, stream, end);
-  // A sound file that has replaced the old one doesn't continue its checksum, so start again.
-  if (error == INDEX_DAMAGED && is_resuming) error = load(index, stream, end);
+  error = forget_if_replaced(index, stream, end);
+  if (!error) error = load(index, stream, end);
   fclose(stream);
   return error;
 }
 
-// Reads what was appended during catch_up. Appends wait, or they could always stay ahead.
-static int read_rest(DigestIndex *index) {
+// Reads what was appended during catch_up, unless that's long. Appends wait, or they could always
+// stay ahead.
+static int read_rest(DigestIndex *index, unsigned round, bool *is_done) {
   int lock;
   FILE *stream;
   IndexPosition end;
   int error = index_file_open_locked(index->folder, &lock, &stream, &end);
   if (error) return error;
 
-  error = load(index, stream, end);
+  if (index_file_may_finish(index->loaded, end, round)) {
+    error = load(index, stream, end);
+    *is_done = !error;
+  }
+
   fclose(stream);
   close(lock);
   return error;
 }
 
 static int bring_up_to_date(DigestIndex *index) {
-  for (;;) {
+  bool is_done = false;
+  for (unsigned round = 0; !is_done; round++) {
     int error = catch_up(index);
     if (error) return error;
     // If the file was replaced meanwhile, it only looks damaged. catch_up will tell which it is.
-    error = read_rest(index);
-    if (error != INDEX_DAMAGED) return error;
+    error = read_rest(index, round, &is_done);
+    if (error && error != INDEX_DAMAGED) return error;
   }
+
+  return 0;
 }
 
 bool digest_index_has_opened_file(const DigestIndex *index) { return index->has_opened_file; }

@@ -27,6 +27,11 @@
 // The version is one digit, and the other three numbers 16. Each has a space or a newline after it.
 enum { HEADER_SIZE = sizeof MAGIC - 1 + 2 + 3 * 17 };
 
+enum {
+  SHORT_REST = 64 * 1024,  // About a thousand lines, which take under a millisecond to read.
+  LAST_ROUND = 3,
+};
+
 IndexPosition index_file_start(void) { return (IndexPosition){HEADER_SIZE, FNV_START, false}; }
 
 const char *index_strerror(int error) {
@@ -102,6 +107,10 @@ static int open_file(int folder, int access, FILE **stream, IndexPosition *end) 
 // Lets others go ahead, and leaves both open.
 static int unlock(int folder, FILE *stream) {
   return flock(fileno(stream), LOCK_UN) == 0 && flock(folder, LOCK_UN) == 0 ? 0 : errno;
+}
+
+bool index_file_may_finish(IndexPosition position, IndexPosition end, unsigned round) {
+  return end.offset <= position.offset + SHORT_REST || round >= LAST_ROUND;
 }
 
 static void advance(IndexPosition *position, const char *bytes, size_t size) {
@@ -195,40 +204,50 @@ static bool is_same_file(FILE *one, FILE *other) {
   return a.st_dev == b.st_dev && a.st_ino == b.st_ino;
 }
 
-// `checked` is the file that had the name a moment ago, and is known to be sound up to writer->end.
-static int check_rest(Writer *writer, FILE *checked) {
-  IndexPosition end;
-  int error = open_file(writer->folder, O_RDWR, &writer->stream, &end);
-  if (error) return error;
+static void writer_close(Writer *writer) {
+  fclose(writer->stream);
+  close(writer->folder);
+}
 
-  if (!is_same_file(writer->stream, checked)) {
+// Locks the index, and finds its end. writer->end and writer->newest describe the file `checked`,
+// so they start again if another has taken its name.
+static int writer_lock(const char *path, Writer *writer, FILE *checked, IndexPosition *end) {
+  int error = lock_folder(path, LOCK_EX, &writer->folder);
+  if (error) return error;
+  if ((error = open_file(writer->folder, O_RDWR, &writer->stream, end))) {
+    close(writer->folder);
+  } else if (!is_same_file(writer->stream, checked)) {
     writer->end = index_file_start();
     writer->newest = (Mark){0};
   }
 
-  error = read_lines(writer->stream, &writer->end, end, note_mark, writer);
-  if (error) fclose(writer->stream);
   return error;
 }
 
+// All but the last of the body is checked without the locks, so that nobody has to wait for that.
 static int writer_open(const char *path, Writer *writer) {
   FILE *checked;
   IndexPosition end;
   int error = index_file_open(path, &checked, &end);
   if (error) return error;
 
-  // Most of the body is checked before taking the lock, so that lookups needn't wait for that.
   *writer = (Writer){.end = index_file_start()};
-  error = read_lines(checked, &writer->end, end, note_mark, writer);
-  if (!error) error = lock_folder(path, LOCK_EX, &writer->folder);
-  if (!error && (error = check_rest(writer, checked))) close(writer->folder);
-  fclose(checked);
-  return error;
-}
+  for (unsigned round = 0;; round++) {
+    if (!error) error = read_lines(checked, &writer->end, end, note_mark, writer);
+    if (!error) error = writer_lock(path, writer, checked, &end);
+    if (error || index_file_may_finish(writer->end, end, round)) break;
 
-static void writer_close(Writer *writer) {
-  fclose(writer->stream);
-  close(writer->folder);
+    error = unlock(writer->folder, writer->stream);
+    close(writer->folder);
+    fclose(checked);
+    checked = writer->stream;
+  }
+
+  fclose(checked);
+  if (error) return error;
+  error = read_lines(writer->stream, &writer->end, end, note_mark, writer);
+  if (error) writer_close(writer);
+  return error;
 }
 
 static int begin_append(Writer *writer) {

@@ -90,6 +90,11 @@ int index_file_open(const char *folder, FILE **stream, IndexPosition *end);
 // The same, but appends wait until the caller has closed both *stream and the descriptor *lock.
 int index_file_open_locked(const char *folder, int *lock, FILE **stream, IndexPosition *end);
 
+// Whether what's left from `position` to `end` may be read while others wait. If not, the caller
+// lets go of its locks, reads it, and asks again with the next `round`, counting from 0. After a few
+// rounds the answer is yes, or writers could always stay ahead.
+bool index_file_may_finish(IndexPosition position, IndexPosition end, unsigned round);
+
 // Is told that a digest was added, or else removed. Returns 0 or an error.
 typedef int IndexVisitor(void *context, const char *digest, bool is_stored);
 

@@ -415,7 +415,7 @@ def while_writing(work, folder, write_at):
 
     def before_call(name, _descriptor):
         nonlocal is_writing
-        if not is_writing and can_lock(folder):
+        if name != b"digest_set_add" and not is_writing and can_lock(folder):  # That touches no file.
             is_writing = True
             write_at(len(chances))
             is_writing = False
@@ -649,14 +649,20 @@ def test_whatever_changes_nobody_waits_for_a_long_read_and_nothing_is_loaded_twi
 
 def test_a_stream_of_long_changes_keeps_no_command_from_ending():
     for work, expected in [(lambda folder: append(folder, [2]), 0), (stored_in, {1})]:
-        folder = new_folder()
+        folder, tries, is_writing = new_folder(), 0, False
         assert create(folder, [1]) == 0
 
-        def write_at(chance):
-            assert chance < 200, "the writers kept it from ending"
-            assert append(folder, BULK[:1]) == 0
+        def write_before_each_lock(name, _descriptor):
+            nonlocal tries, is_writing
+            if name == b"flock" and not is_writing and can_lock(folder):
+                tries, is_writing = tries + 1, True
+                assert tries < 10, "the writers kept it from ending"
+                assert append(folder, BULK) == 0
+                is_writing = False
+            return 0
 
-        assert while_writing(lambda: work(folder), folder, write_at)[0] == expected
+        with watching(write_before_each_lock):
+            assert work(folder) == expected
 
 
 def test_damage_in_a_long_change_is_still_refused():
