@@ -110,13 +110,14 @@ def is_waiting_for_lock(process):
 class Differ:
     """A running differ, whose queue is a pipe."""
 
-    def __init__(self, folder, stderr=None, options=()):
+    def __init__(self, folder, stderr=None, options=(), **popen_options):
         self.process = subprocess.Popen(
             [PROGRAM, "diff", "--index", folder, *options],
             stdin=subprocess.PIPE,
             stdout=subprocess.PIPE,
             stderr=stderr,
             text=True,
+            **popen_options,
         )
 
     def send(self, numbers):
