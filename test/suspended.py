@@ -1,5 +1,7 @@
 #!/usr/bin/env python3
 """Suspends a differ as a terminal does, by a signal to its process group, and changes the index."""
+import fcntl
+import itertools
 import os
 import signal
 import subprocess
@@ -7,7 +9,8 @@ import time
 from concurrent.futures import ThreadPoolExecutor
 from contextlib import contextmanager
 
-from harness import PROGRAM, Differ, create, lines, manifest, report
+from harness import PROGRAM, Differ, create, index_process, is_waiting_for_lock, lines, manifest
+from harness import report, summary, wait_for
 
 
 def start_job(folder, options=()):
@@ -54,4 +57,46 @@ def test_adds_go_through_while_a_busy_differ_is_suspended():
     assert differ.process.wait() == 0
 
 
+def test_no_suspension_during_any_lookup_holds_up_any_change():
+    signals = [signal.SIGTSTP, signal.SIGTTIN, signal.SIGTTOU]
+    for by, moment in itertools.product(signals, ["start", "report", "restart", "summary"]):
+        folder = f"{by.name}-{moment}"
+        create(folder, [1, 2])
+        if moment != "start":
+            differ = start_job(folder, ["--summary"])
+            differ.send([1])
+            differ.expect(report([1], []))
+
+        # While the file is locked, a lookup waits for it with the folder's lock in hand.
+        with open(f"{folder}/digests") as file:
+            fcntl.flock(file, fcntl.LOCK_EX)
+            if moment == "start":
+                differ = start_job(folder, ["--summary"])
+            if moment == "restart":
+                dead = index_process(differ.process)
+                os.kill(int(dead.name), signal.SIGKILL)
+                wait_for(lambda: index_process(differ.process) != dead)
+            if moment == "summary":
+                differ.end_queue()
+            else:
+                differ.send([1])
+            wait_for(lambda: (process := index_process(differ.process)) and is_waiting_for_lock(process))
+
+            with suspended(differ, by):
+                fcntl.flock(file, fcntl.LOCK_UN)
+                change("mark", folder, [])
+                change("add", folder, [3])
+                change("remove", folder, [2])
+                change("replace", folder, [1, 2, 4], "--since", "1")
+
+        if moment == "summary":
+            differ.finish(0, summary(1, []))
+        else:
+            differ.expect(report([1], []))
+            differ.send([1, 2, 3, 4])
+            differ.expect(report([1, 3, 4], [2]))
+            differ.finish(0, summary(2 if moment == "start" else 3, [2]))
+
+
 test_adds_go_through_while_a_busy_differ_is_suspended()
+test_no_suspension_during_any_lookup_holds_up_any_change()
