@@ -4,6 +4,7 @@
 #include "stet.h"
 
 #include <errno.h>
+#include <signal.h>
 #include <stdatomic.h>
 #include <stdio.h>
 #include <stdlib.h>
@@ -62,7 +63,16 @@ static StetOutcome index_mark(Text folder, StetOutcome ok(int64_t result)) {
   return error ? stet_fail("%s", index_strerror(error)) : ok(number);
 }
 
+// A terminal suspends this process along with the differ, and builds would wait for any lock that it
+// held then. So it finishes its lookup instead, and is idle until the differ is resumed.
+static void ignore_suspension(void) {
+  signal(SIGTSTP, SIG_IGN);
+  signal(SIGTTIN, SIG_IGN);
+  signal(SIGTTOU, SIG_IGN);
+}
+
 static Index *index_Index_open(Text folder) {
+  ignore_suspension();
   DigestIndex *index = digest_index_open(folder.data);
   if (!index) abort();
   return (Index *)index;
