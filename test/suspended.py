@@ -57,15 +57,20 @@ def test_adds_go_through_while_a_busy_differ_is_suspended():
     assert differ.process.wait() == 0
 
 
-def test_no_suspension_during_any_lookup_holds_up_any_change():
+def is_at_rest(process):
+    return all(stat.read_text().rpartition(")")[2].split()[0] in "ST" for stat in process.glob("task/*/stat"))
+
+
+def test_no_suspension_during_any_lookup_holds_up_or_hides_any_change():
+    layers = [1, 2, 3, 4]
     signals = [signal.SIGTSTP, signal.SIGTTIN, signal.SIGTTOU]
     for by, moment in itertools.product(signals, ["start", "report", "restart", "summary"]):
         folder = f"{by.name}-{moment}"
         create(folder, [1, 2])
         if moment != "start":
             differ = start_job(folder, ["--summary"])
-            differ.send([1])
-            differ.expect(report([1], []))
+            differ.send(layers)
+            differ.expect(report([1, 2], [3, 4]))
 
         # While the file is locked, a lookup waits for it with the folder's lock in hand.
         with open(f"{folder}/digests") as file:
@@ -79,24 +84,21 @@ def test_no_suspension_during_any_lookup_holds_up_any_change():
             if moment == "summary":
                 differ.end_queue()
             else:
-                differ.send([1])
+                differ.send(layers)
             wait_for(lambda: (process := index_process(differ.process)) and is_waiting_for_lock(process))
 
             with suspended(differ, by):
+                wait_for(lambda: is_at_rest(index_process(differ.process)))  # The signal has reached it.
                 fcntl.flock(file, fcntl.LOCK_UN)
                 change("mark", folder, [])
                 change("add", folder, [3])
                 change("remove", folder, [2])
                 change("replace", folder, [1, 2, 4], "--since", "1")
 
-        if moment == "summary":
-            differ.finish(0, summary(1, []))
-        else:
-            differ.expect(report([1], []))
-            differ.send([1, 2, 3, 4])
+        if moment != "summary":
             differ.expect(report([1, 3, 4], [2]))
-            differ.finish(0, summary(2 if moment == "start" else 3, [2]))
+        differ.finish(0, summary(1 if moment in ["start", "summary"] else 2, [2]))
 
 
 test_adds_go_through_while_a_busy_differ_is_suspended()
-test_no_suspension_during_any_lookup_holds_up_any_change()
+test_no_suspension_during_any_lookup_holds_up_or_hides_any_change()
