@@ -63,16 +63,24 @@ static StetOutcome index_mark(Text folder, StetOutcome ok(int64_t result)) {
   return error ? stet_fail("%s", index_strerror(error)) : ok(number);
 }
 
+static atomic_bool was_suspended;
+
+static void note_suspension(int signal) {
+  (void)signal;
+  was_suspended = true;
+}
+
 // A terminal suspends this process along with the differ, and builds would wait for any lock that it
 // held then. So it finishes its lookup instead, and is idle until the differ is resumed.
-static void ignore_suspension(void) {
-  signal(SIGTSTP, SIG_IGN);
-  signal(SIGTTIN, SIG_IGN);
-  signal(SIGTTOU, SIG_IGN);
+static void catch_suspension(void) {
+  struct sigaction action = {.sa_handler = note_suspension, .sa_flags = SA_RESTART};
+  sigaction(SIGTSTP, &action, NULL);
+  sigaction(SIGTTIN, &action, NULL);
+  sigaction(SIGTTOU, &action, NULL);
 }
 
 static Index *index_Index_open(Text folder) {
-  ignore_suspension();
+  catch_suspension();
   DigestIndex *index = digest_index_open(folder.data);
   if (!index) abort();
   return (Index *)index;
@@ -96,11 +104,12 @@ static void restart_if_denied(const DigestIndex *index, int error) {
   }
 }
 
-static StetOutcome index_Index_look_up(Index *self, TextList digests, StetOutcome ok(AnswerList result)) {
+static StetOutcome index_Index_look_up(Index *self, TextList digests, StetOutcome ok(AnswerListOrNone result)) {
   AnswerList answers = {0};
   int error = digest_index_look_up((DigestIndex *)self, c_strings(digests), digests.size, push_answer, &answers);
   restart_if_denied((DigestIndex *)self, error);
+  if (atomic_exchange(&was_suspended, false)) return ok((AnswerListOrNone){.is_some = false});
   // The sandbox follows a symbolic link just once, as the whole program starts.
   if (error == EACCES) return stet_fail("permission denied (if a link to the folder has moved, start the differ again)");
-  return error ? stet_fail("%s", index_strerror(error)) : ok(answers);
+  return error ? stet_fail("%s", index_strerror(error)) : ok((AnswerListOrNone){.is_some = true, .value = answers});
 }

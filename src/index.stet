@@ -49,10 +49,12 @@ pub port DigestIndex {
   // Reads nothing. The first lookup builds the index from its file.
   Index.open(folder: grants.Readable) -> Index
 
-  // Waits for the index to be complete, which can take minutes, or fails if it can't be.
+  // Waits for the index to be complete, which can take minutes, or fails if it can't be. Gives none
+  // if the differ has been suspended, as by Ctrl-Z, since answers could be old by the time it
+  // resumes.
   Index.look_up(self, digests: [Digest]) readonly within forever
-    -> ok(List<Answer>) | failed(glue.LibraryError)
-    guarded claim if result is :ok(answers) {
+    -> ok(List<Answer>?) | failed(glue.LibraryError)
+    guarded claim if result is :ok(some(answers)) {
       answers.size == digests.size and every at, answer in answers { answer.digest == digests[at] }
     }
 }

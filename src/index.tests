@@ -15,7 +15,7 @@ fn remove(digests: [Digest]) {
 fn open_store() -> Index { Index.open(grants.readable("store")) }
 
 fn which_are_stored(index: Index, digests: [Digest]) -> List<Bool> {
-  :ok(answers) = index.look_up(digests) else panic("the index didn't answer")
+  :ok(some(answers)) = index.look_up(digests) else panic("the index didn't answer")
   answers.map(answer => answer.is_stored)
 }
 

@@ -29,7 +29,7 @@ pub fn open(folder: grants.Readable) -> Index { reopen.after_crash(() => Index.o
 pub fn compare(index: Index, stack: Stack) -> Diff {
   // A layer is called missing or shared only if the index said so in this call, naming its digest.
   claim if succeeds {
-    any Index.look_up returned :ok(answers) {
+    any Index.look_up returned :ok(some(answers)) {
       (every digest, _ in result.missing { says(answers, digest, is_stored: false) })
         and every digest in result.shared { says(answers, digest, is_stored: true) }
     }
@@ -86,9 +86,14 @@ fn ask(index: Index, digests: [Digest]) -> List<Answer> {
 // A crash of the index is a panic here, and so is an answer about the wrong digest. The runtime
 // logs either, and this fails with a StopReport.
 fn ask_once(index: Index, digests: [Digest]) -> List<Answer> {
-  tasks.isolated(() => match index.look_up(digests) {
-    :ok(answers) => answers
-    :failed(e) => fail Unanswered.index_error(e.message)
-    :timed_out | :canceled | :malformed => fail Unanswered.no_answer
+  tasks.isolated(() => {
+    loop {
+      match index.look_up(digests) {
+        :ok(some(answers)) => return answers
+        :ok(none) => continue  // The differ was suspended meanwhile, which isn't a failed attempt.
+        :failed(e) => fail Unanswered.index_error(e.message)
+        :timed_out | :canceled | :malformed => fail Unanswered.no_answer
+      }
+    }
   })
 }

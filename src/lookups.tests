@@ -30,6 +30,11 @@ test "answers about the wrong digests are thrown away, and the index is asked ag
   expect diff.shared.keys() == [digest(1)] and diff.bytes_to_copy == 20
 }
 
+test "a lookup that's suspended is made again, however often" {
+  for _ in 0..5 { Index.look_up.answer_next(:ok(none)) }
+  expect compare_sample().bytes_to_copy == 20
+}
+
 test "the third attempt still counts" {
   sim.allow_panics(2)
   for _ in 0..2 { answer_next([]) }
