@@ -121,7 +121,8 @@ static void advance(IndexPosition *position, const char *bytes, size_t size) {
 // As index_file_read, but for every kind of line. *position is at the line's start during `visit`.
 static int read_lines(FILE *stream, IndexPosition *position, IndexPosition end,
                       int (*visit)(void *context, const char *line), void *context) {
-  if (fseeko(stream, position->offset, SEEK_SET) != 0) return errno;
+  // A seek reads a block, and most lookups have nothing to read.
+  if (position->offset < end.offset && fseeko(stream, position->offset, SEEK_SET)) return errno;
 
   char *line = NULL;
   size_t capacity = 0;
