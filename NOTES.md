@@ -70,6 +70,8 @@ None.
 - `replace` is refused if another index, or even a copy, has taken its index's place while it ran.
 - `replace` looks at the index's permissions before it reads its list, and again afterward. If they
   change in the moments after that, it's refused, and can be run again.
+- Root has no special right to read or write the index, but can give a replacement any group. It keeps
+  the owner too.
 - An index that has an access list keeps it. It's replaced only by a user who can keep its group.
 - A mark whose number couldn't be printed still counts, and so overtakes the one before it.
 - An index that's lost or damaged during a run makes stacks unknown, and the queue goes on.

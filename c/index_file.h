@@ -57,7 +57,7 @@ int index_draft_begin(const char *folder, IndexDraft **draft);
 
 // Begins a draft that's to replace the folder's index, which stays in use meanwhile. Fails unless
 // that's sound, and `since` is its newest mark and isn't used up. The draft gets the index's mode,
-// for which the process's umask is cleared for a moment. It's up to the caller to give it the group.
+// for which the process's umask is cleared for a moment. The caller has to give it the group.
 int index_draft_begin_replacement(const char *folder, uint64_t since, IndexDraft **draft);
 
 // The name of the draft's file, in the index's folder.
@@ -66,8 +66,8 @@ const char *index_draft_name(const IndexDraft *draft);
 int index_draft_write(IndexDraft *draft, const char *const *digests, size_t count);
 
 // Makes the draft the folder's index, durably. A replacement checks the index and the mark again,
-// and takes over every change since the mark. It fails unless the draft has the index's mode, and its
-// group too if that has other rights than everyone else.
+// and takes over every change since the mark. It fails unless the draft has the index's mode, and
+// its group too if that has other rights than everyone else.
 int index_draft_publish(IndexDraft *draft);
 
 // Frees the draft, and removes its file unless it was published.
@@ -91,8 +91,8 @@ int index_file_open(const char *folder, FILE **stream, IndexPosition *end);
 int index_file_open_locked(const char *folder, int *lock, FILE **stream, IndexPosition *end);
 
 // Whether what's left from `position` to `end` may be read while others wait. If not, the caller
-// lets go of its locks, reads it, and asks again with the next `round`, counting from 0. After a few
-// rounds the answer is yes, or writers could always stay ahead.
+// lets go of its locks, reads it, and asks again with the next `round`, counting from 0. After a
+// few rounds the answer is yes, or writers could always stay ahead.
 bool index_file_may_finish(IndexPosition position, IndexPosition end, unsigned round);
 
 // Is told that a digest was added, or else removed. Returns 0 or an error.

@@ -37,6 +37,8 @@ def permissions(folder):
 def test_the_builds_keep_their_group():
     for folder, user, group, new_files_group in [("root", AS_ROOT, OTHER, OWN), ("member", AS_MEMBER, OWN, OTHER)]:
         new_index(folder, 0o660, group, new_files_group)
+        if user is AS_MEMBER:
+            os.chown(f"{folder}/digests", OTHER, -1)  # It's another member's.
         assert run_replace(user, folder).returncode == 0, folder
         assert permissions(folder) == (0o660, group), (folder, permissions(folder))
 
