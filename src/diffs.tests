@@ -2,7 +2,7 @@ import ./manifests
 import ./samples { digest, manifest }
 
 fn diff_of(layers: [(Size, Int)], stored: [Size]) -> Diff {
-  Diff.of(manifests.parse(manifest("web", layers)), Set.of(stored.map(digest)))
+  Diff.of(manifests.parse(manifest("web", layers)).sizes, Set.of(stored.map(digest)))
 }
 
 test "the report lists shared layers, then missing ones, each once, and then the total" {

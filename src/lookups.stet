@@ -1,11 +1,11 @@
-// Asks the index about a stack. Anything short of a full answer is a failure, and never "missing".
+// Asks the index about layers. Anything short of a full answer is a failure, and never "missing".
 import grants
 import reopen
 import tasks
 import ./diffs { Diff }
 import ./digests { Digest }
 import ./index { Answer, Index }
-import ./manifests { Stack }
+import ./manifests { LayerSizes }
 
 // A stack that crashes the index every time mustn't hold up the queue forever.
 const max_attempts = 3
@@ -26,7 +26,7 @@ Unanswered is Shown {
 // crash in `open` itself would end the differ, so the long work is left to the lookups.
 pub fn open(folder: grants.Readable) -> Index { reopen.after_crash(() => Index.open(folder)) }
 
-pub fn compare(index: Index, stack: Stack) -> Diff {
+pub fn compare(index: Index, sizes: LayerSizes) -> Diff {
   // A layer is called missing or shared only if the index said so in this call, naming its digest.
   claim if succeeds {
     any Index.look_up returned :ok(some(answers)) {
@@ -37,15 +37,15 @@ pub fn compare(index: Index, stack: Stack) -> Diff {
 
   // No layer is left out.
   claim if succeeds {
-    every digest, size in stack.sizes {
+    every digest, size in sizes {
       result.shared.has(digest) or result.missing.get(digest) == size
     }
   }
 
   // Nor is any layer made up, or both shared and missing.
   claim if succeeds {
-    (every digest in result.shared { stack.sizes.has(digest) and not result.missing.has(digest) })
-      and every digest, size in result.missing { stack.sizes.get(digest) == size }
+    (every digest in result.shared { sizes.has(digest) and not result.missing.has(digest) })
+      and every digest, size in result.missing { sizes.get(digest) == size }
   }
 
   // It gives up only if the index replied with no answers, or three attempts were all cut short.
@@ -56,9 +56,9 @@ pub fn compare(index: Index, stack: Stack) -> Diff {
         and every ask_once failed stop { stop is tasks.StopReport(_) })
   }
 
-  answers = ask(index, stack.sizes.keys())
+  answers = ask(index, sizes.keys())
   stored = answers.filter(answer => answer.is_stored).map(answer => answer.digest)
-  Diff.of(stack, Set.of(stored))
+  Diff.of(sizes, Set.of(stored))
 }
 
 spec fn says(answers: [Answer], digest: Digest, is_stored: Bool) -> Bool {

@@ -7,7 +7,8 @@ import ./samples { digest, manifest }
 // Compares a stack with the real index, which has the first of its two layers.
 fn compare_sample() -> Diff {
   samples.create_index(grants.writable("store"), [digest(1)])
-  compare(open(grants.readable("store")), manifests.parse(manifest("web", [(1, 10), (2, 20)])))
+  stack = manifests.parse(manifest("web", [(1, 10), (2, 20)]))
+  compare(open(grants.readable("store")), stack.sizes)
 }
 
 fn answer_next(answers: [(Size, Bool)]) {

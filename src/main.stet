@@ -357,19 +357,17 @@ fn diff_stack(index: Index, line_number: Int, line: [u8]) -> Outcome {
   // The line is read once, and it's that stack that's compared.
   claim manifests.parse.calls.size == 1 and manifests.parse(line) called
   claim lookups.compare.calls.size <= 1
-  claim before lookups.compare(_, stack) {
-    any manifests.parse returned parsed { identical(parsed, stack) }
+  claim before lookups.compare(_, sizes) {
+    any manifests.parse returned parsed { identical(parsed.sizes, sizes) }
   }
 
   // It gets one refusal, one report of its comparison, or one report that it's unknown.
   claim if succeeds {
     (manifests.parse failed _ and warn(line_number) called and io.printed() == [])
-      or (any lookups.compare(_, stack) returned diff {
-        io.printed() == diffs.report(stack.name, diff).bytes
-      })
-      or (any lookups.compare(_, stack) failed _ {
-        io.printed() == diffs.unknown_report(stack).bytes
-      })
+      or any manifests.parse returned stack {
+        (any lookups.compare returned diff { io.printed() == diffs.report(stack.name, diff).bytes })
+          or (lookups.compare failed _ and io.printed() == diffs.unknown_report(stack).bytes)
+      }
   }
 
   claim if succeeds { (result is :compared(_)) == (lookups.compare returned _) }
@@ -389,7 +387,7 @@ fn diff_stack(index: Index, line_number: Int, line: [u8]) -> Outcome {
     return :refused
   }
 
-  diff = lookups.compare(index, stack) catch e {
+  diff = lookups.compare(index, stack.sizes) catch e {
     warn(line_number, "the stack is unknown: {e}")
     io.write_stdout(diffs.unknown_report(stack))
     return :unknown(stack)
@@ -471,7 +469,7 @@ spec fn has_counted(start: Summary, now: Summary) -> Bool {
 spec fn has_room(summary: Summary, outcome: Outcome) -> Bool {
   match outcome {
     :compared(stack) | :unknown(stack) => every digest, size in stack.sizes {
-      summary.merged.sizes.get(digest) is some(largest) and largest >= size
+      summary.sizes.get(digest) is some(largest) and largest >= size
     }
     :refused => true
   }
@@ -487,15 +485,15 @@ spec fn manifests_read() -> Int {
 // The store may have changed since the reports, so the index is asked about every layer again. With
 // no layers there's nothing to copy, whatever has become of the index.
 fn compare_summary(index: Index, summary: Summary) -> Diff {
-  claim before lookups.compare(_, stack) { identical(stack, summary.merged) }
+  claim before lookups.compare(_, sizes) { identical(sizes, summary.sizes) }
   claim fails == (lookups.compare failed _)
   claim if succeeds {
-    (summary.merged.sizes.is_empty() and result.missing.is_empty())
+    (summary.sizes.is_empty() and result.missing.is_empty())
       or any lookups.compare returned diff { identical(diff, result) }
   }
 
-  if summary.merged.sizes.is_empty() { return Diff.of(summary.merged, stored: Set()) }
-  lookups.compare(index, summary.merged)
+  if summary.sizes.is_empty() { return Diff.of(summary.sizes, stored: Set()) }
+  lookups.compare(index, summary.sizes)
 }
 
 // Returns whether the summary has a total.
@@ -530,10 +528,8 @@ fn diff_queue(options: DiffOptions) -> Bool {
   // it.
   claim before diff_lines(_, _, summary) {
     match summary {
-      some(start) => options.summary
-        and start.stacks == 0
-        and start.refused == 0
-        and start.merged.sizes.is_empty()
+      some(start) =>
+        options.summary and start.stacks == 0 and start.refused == 0 and start.sizes.is_empty()
       none => not options.summary
     }
   }

@@ -16,8 +16,10 @@ pub data Layer is Json { digest: Digest, size: ByteCount }
 // A manifest as it's written, where a layer may be listed more than once.
 pub data Manifest is Json { name: StackName, layers: List<Layer> }
 
-// The size of each distinct layer, in the order that the manifest first lists them.
-pub data Stack { name: StackName, sizes: Map<Digest, ByteCount> }
+// The size of each distinct layer, in the order that they were first listed.
+pub type LayerSizes = Map<Digest, ByteCount>
+
+pub data Stack { name: StackName, sizes: LayerSizes }
 
 pub data ConflictingSizes { digest: Digest }
 

@@ -1,15 +1,15 @@
 // Gathers the layers of a whole queue, and words its summary.
 import ./diffs { Diff }
 import ./digests { Digest }
-import ./manifests { Stack }
+import ./manifests { LayerSizes, Stack }
 
 pub type Summary {
   pub readonly stacks: Int = 0,
   pub readonly refused: Int = 0,
 
-  // Every layer of those stacks, as if they were one. Shared layers are kept too, since they may
+  // Every layer of those stacks, with its largest size. Shared layers are kept too, since they may
   // have left the store by the end of the queue.
-  pub readonly merged: Stack = Stack { name: "summary", sizes: Map() },
+  pub readonly sizes: LayerSizes = Map(),
 }
 
 pub fn Summary.new() -> Summary { Summary {} }
@@ -19,7 +19,7 @@ pub fn Summary.add_stack(edit self, stack: Stack) {
 
   // It gains the stack's layers and no others, and keeps the larger of two sizes.
   claim every digest: Digest {
-    @merged.sizes.get(digest) == match ((old @merged).sizes.get(digest), stack.sizes.get(digest)) {
+    @sizes.get(digest) == match ((old @sizes).get(digest), stack.sizes.get(digest)) {
       (some(had), some(listed)) => some(max(had, listed))
       (had, none) => had
       (none, listed) => listed
@@ -28,14 +28,14 @@ pub fn Summary.add_stack(edit self, stack: Stack) {
 
   @stacks += 1
   for digest, size in stack.sizes {
-    edit largest = @merged.sizes.get_or_insert(digest, size)
+    edit largest = @sizes.get_or_insert(digest, size)
     largest = max(largest, size)
   }
 }
 
 pub fn Summary.add_refusal(edit self) { @refused += 1 }
 
-// `diff` is the comparison of the merged stack.
+// `diff` is the comparison of the summary's layers.
 pub fn report(summary: Summary, diff: Diff) -> Text {
   // A Diff has each layer once, and its total is the sum of these sizes.
   claim result.bytes
@@ -44,7 +44,7 @@ pub fn report(summary: Summary, diff: Diff) -> Text {
       + "  bytes to copy: {diff.bytes_to_copy}\n".bytes
 
   var text = heading(summary)
-  for digest, size in diff.missing { text.add("  missing {digest} {size}\n") }
+  diffs.add_sized_lines(edit text, "missing", diff.missing)
   text + "  bytes to copy: {diff.bytes_to_copy}\n"
 }
 
@@ -53,11 +53,11 @@ pub fn report(summary: Summary, diff: Diff) -> Text {
 pub fn unknown_report(summary: Summary) -> Text {
   claim result.bytes
     == "summary\n  stacks: {summary.stacks}\n  refused: {summary.refused}\n".bytes
-      + diffs.sized_lines("unknown", summary.merged.sizes)
+      + diffs.sized_lines("unknown", summary.sizes)
       + "  bytes to copy: unknown\n".bytes
 
   var text = heading(summary)
-  for digest, size in summary.merged.sizes { text.add("  unknown {digest} {size}\n") }
+  diffs.add_sized_lines(edit text, "unknown", summary.sizes)
   text + "  bytes to copy: unknown\n"
 }
 

@@ -8,7 +8,7 @@ fn summary_of(stacks: [List<(Size, Int)>]) -> Summary {
 }
 
 fn report_of(summary: Summary, stored: [Size]) -> Text {
-  report(summary, Diff.of(summary.merged, Set.of(stored.map(digest))))
+  report(summary, Diff.of(summary.sizes, Set.of(stored.map(digest))))
 }
 
 test "a missing layer is listed once, in its first place and with its largest size" {
