@@ -1,9 +1,4 @@
-// layerdiff create --into FOLDER [--count N] [FILE]
-// layerdiff add --into FOLDER [FILE]
-// layerdiff remove --into FOLDER [FILE]
-// layerdiff mark --into FOLDER
-// layerdiff replace --into FOLDER --since MARK [--count N] [FILE]
-// layerdiff diff --index FOLDER [--summary] [QUEUE]
+// Runs the command that the command line names, and gives its exit code.
 import cli
 import error
 import file_details
@@ -11,7 +6,11 @@ import grants
 import io
 import system
 import tasks
+import ./commands {
+  ChangeOptions, Command, Count, CreateOptions, DiffOptions, MarkOptions, ReplaceOptions,
+}
 import ./diffs { Diff }
+import ./digest_lists { DigestList, digests_listed }
 import ./digests { Digest }
 import ./index { DigestIndex, Draft, Index, Mark }
 import ./lookups
@@ -21,102 +20,6 @@ import ./summaries { Summary }
 
 // How many digests `create` or `replace` holds in memory.
 const batch_size = 4096
-
-// Says what image stacks share with a store of layers.
-type Command =
-  | create(CreateOptions)    // make an index, from a list of all the layers that the store holds
-  | add(ChangeOptions)       // record that the store holds some layers
-  | remove(ChangeOptions)    // take some layers out of the index, before they're deleted
-  | mark(MarkOptions)        // print a number for `replace`, just before the store is listed
-  | replace(ReplaceOptions)  // renew the index from a list that was begun after a mark
-  | diff(DiffOptions)        // compare each stack in a queue with the store
-
-type Count = Int where it >= 0, "can't be negative"
-
-data CreateOptions {
-  into: cli.File,   // the index's folder
-  count: Count?,    // how many digests the list must have (without it, at least one)
-  file: cli.File?,  // digests, one on each line (default: standard input)
-}
-
-data ChangeOptions {
-  into: cli.File,   // the index's folder
-  file: cli.File?,  // digests, one on each line (default: standard input)
-}
-
-data MarkOptions {
-  into: cli.File,  // the index's folder
-}
-
-data ReplaceOptions {
-  into: cli.File,   // the index's folder
-  since: Text,      // the number that `mark` printed before the list was begun
-  count: Count?,    // how many digests the list must have (without it, at least one)
-  file: cli.File?,  // digests, one on each line (default: standard input)
-}
-
-data DiffOptions {
-  index: cli.File,   // the index's folder
-  summary: Bool,     // end with what the whole queue needs copied
-  queue: cli.File?,  // manifests in JSON, one on each line (default: standard input)
-}
-
-Command is cli.Cli
-
-// `diff` names the folder by another option, so that it isn't allowed to write to it.
-CreateOptions is cli.Cli {
-  into as "--into FOLDER", count as "--count N", file as "FILE"
-}
-
-ChangeOptions is cli.Cli { into as "--into FOLDER", file as "FILE" }
-MarkOptions is cli.Cli { into as "--into FOLDER" }
-
-ReplaceOptions is cli.Cli {
-  into as "--into FOLDER", since as "--since MARK", count as "--count N", file as "FILE"
-}
-
-DiffOptions is cli.Cli { index as "--index FOLDER", queue as "QUEUE" }
-
-// A list that has a digest on each line that isn't blank.
-type DigestList {
-  lines: io.Reader,
-  if_refused: Text,  // What a refusal means for the index, as in "nothing was added".
-  line_number: Int = 0,
-}
-
-fn DigestList.open(file: cli.File?, if_refused: Str) -> DigestList {
-  DigestList { lines: io.reader_or_stdin(file?.path()), if_refused }
-}
-
-fn DigestList.next(edit self) -> Digest? {
-  claim if succeeds and result is none { io.Reader.read_line returned none }
-  claim if succeeds {
-    digests_listed() == if result is none { 0 } else { 1 }
-  }
-
-  while @lines.read_line() is some(line) {
-    @line_number += 1
-    if line.trim().is_empty() { continue }
-    return Digest.of(line.utf8_lossy()) else fail @refusal("line {@line_number} isn't a digest")
-  }
-
-  none
-}
-
-fn DigestList.refusal(self, reason: Str) -> error.Error {
-  error.other("{system.unquoted_line(reason)}, so {system.unquoted_line(@if_refused)}")
-}
-
-fn DigestList.read_all(edit self) -> List<Digest> {
-  // No line is left out.
-  claim if succeeds {
-    DigestList.next returned none and result.size == digests_listed()
-  }
-
-  var digests = List<Digest>()
-  while @next() is some(digest) { digests.push(digest) }
-  digests
-}
 
 fn index_error(folder: cli.File, reason: Str) -> error.Error {
   error.other("{folder}: {system.unquoted_line(reason)}")
@@ -241,13 +144,6 @@ fn write_index(
     :failed(e) => fail index_error(into, e.message)
     :timed_out | :canceled | :malformed => fail NoAnswer {}
   }
-}
-
-// How many lines of a list that aren't blank have been read so far.
-spec fn digests_listed() -> Int {
-  io.Reader.read_line.calls.count(
-    call => call.result is some(some(line)) and not line.trim().is_empty()
-  )
 }
 
 // How many digests have been given to a draft so far.
