@@ -7,6 +7,8 @@
 //   layerdiff replace --into FOLDER --since MARK [--count N] [FILE]
 //   layerdiff diff --index FOLDER [--summary] [QUEUE]
 import cli
+import error
+import system
 
 // Says what image stacks share with a store of layers.
 pub type Command =
@@ -62,3 +64,7 @@ ReplaceOptions is cli.Cli {
 }
 
 DiffOptions is cli.Cli { index as "--index FOLDER", queue as "QUEUE" }
+
+pub fn index_error(folder: cli.File, reason: Str) -> error.Error {
+  error.other("{folder}: {system.unquoted_line(reason)}")
+}
