@@ -2,21 +2,23 @@
 import cli
 import error
 import file_details
+import glue
 import grants
 import io
+import system
 import tasks
 import ./commands { ChangeOptions, Count, CreateOptions, MarkOptions, ReplaceOptions, index_error }
 import ./digest_lists { DigestList, digests_listed }
 import ./digests { Digest }
-import ./index { DigestIndex, Draft, Mark }
+import ./index { Change, DigestIndex, Draft, Mark }
 
 // How many digests `create` or `replace` holds in memory.
 pub const batch_size = 4096
 
-fn write_batch(edit draft: Draft, batch: [Digest], into: cli.File) {
+fn write_batch(edit draft: Draft, batch: [Digest]) {
   match draft.write(batch) {
     :ok => {}
-    :failed(e) => fail index_error(into, e.message)
+    :failed(e) => fail e
     :timed_out | :canceled | :malformed => fail NoAnswer {}
   }
 }
@@ -37,16 +39,16 @@ fn check_length(length: Int, count: Count?) {
   }
 }
 
-fn begin_draft(folder: grants.Writable, into: cli.File, since: Mark?) -> Draft {
+fn begin_draft(folder: grants.Writable, since: Mark?) -> Draft {
   match since {
     none => match Draft.begin(folder) {
       :ok(draft) => draft
-      :failed(e) => fail index_error(into, e.message)
+      :failed(e) => fail e
       :timed_out | :canceled | :malformed => fail NoAnswer {}
     }
     some(mark) => match Draft.begin_replacement(folder, mark) {
       :ok(draft) => draft
-      :failed(e) => fail index_error(into, e.message)
+      :failed(e) => fail e
       :timed_out | :canceled | :malformed => fail NoAnswer {}
     }
   }
@@ -101,12 +103,12 @@ fn write_index(
 
   claim before Draft.begin { since is none }
   claim before Draft.begin_replacement(_, mark) { since == mark }
-  claim if succeeds { Draft.publish returned :ok and io.sync_parent returned _ }
+  claim if succeeds { Draft.publish returned :ok }
 
   // The list is opened first, so that its name can't lead to the new draft.
   var list =
     DigestList.open(file, if since is none { "nothing was added" } else { "nothing was replaced" })
-  var draft = begin_draft(folder, into, since)
+  var draft = begin_draft(folder, since)
   replacement = if replacing is some(options) { Replacement.open(options, draft) } else { none }
   if replacement is some(files) { files.keep_permissions(into) }
 
@@ -117,19 +119,19 @@ fn write_index(
     length += 1
     batch.push(digest)
     if batch.size == batch_size {
-      write_batch(edit draft, batch, into)
+      write_batch(edit draft, batch)
       batch.clear()
     }
   }
 
   check_length(length, count)
-  write_batch(edit draft, batch, into)
+  write_batch(edit draft, batch)
 
   // The index's permissions may have changed while the list was read.
   if replacement is some(files) { files.keep_permissions(into) }
   match draft.publish() {
-    :ok => io.sync_parent(into.path())  // The folder may be new.
-    :failed(e) => fail index_error(into, e.message)
+    :ok => {}
+    :failed(e) => fail e
     :timed_out | :canceled | :malformed => fail NoAnswer {}
   }
 }
@@ -138,70 +140,49 @@ fn write_index(
 spec fn digests_written() -> Int { Draft.write.calls.sum(call => call.args.digests.size) }
 
 pub fn create(options: CreateOptions) {
+  claim if succeeds { Draft.publish returned :ok and io.sync_parent returned _ }
+
   folder = grants.writable(options.into.path())
-  tasks.isolated(
-    () => write_index(folder, options.into, options.file, options.count, none, none)
-  ) catch tasks.StopReport(_) {
-    fail error.other("the index crashed, so create it again")
-  }
+  save(
+    options.into,
+    if_crashed: "create it again",
+    () => write_index(folder, options.into, options.file, options.count, none, none),
+  )
 }
 
 // std/cli would refuse a number that's too large for an Int without saying that it's no mark.
 fn parse_mark(text: Str) -> Mark? { Mark.of(try text.to_int()) }
 
 pub fn replace_index(options: ReplaceOptions) {
+  claim if succeeds { Draft.publish returned :ok and io.sync_parent returned _ }
+
   since =
     parse_mark(options.since) else fail error.other("--since isn't a number that `mark` prints")
   folder = grants.writable(options.into.path())
-  tasks.isolated(
-    () => write_index(folder, options.into, options.file, options.count, since, options)
-  ) catch tasks.StopReport(_) {
-    fail error.other("the index crashed, so replace it again")
-  }
+  save(
+    options.into,
+    if_crashed: "replace it again",
+    () => write_index(folder, options.into, options.file, options.count, since, options),
+  )
 }
 
-pub fn add(options: ChangeOptions) {
-  claim before DigestIndex.add(_, digests) {
+pub fn add_or_remove(change: Change, options: ChangeOptions) {
+  claim before DigestIndex.apply(_, _, digests) {
     DigestList.next returned none and digests.size == digests_listed()
   }
 
-  claim if succeeds { DigestIndex.add returned :ok and io.sync_parent returned _ }
+  claim if succeeds { DigestIndex.apply returned :ok and io.sync_parent returned _ }
 
-  var list = DigestList.open(options.file, if_refused: "nothing was added")
-  added = list.read_all()
+  var list = DigestList.open(options.file, if_refused: "nothing was {change.past_tense}")
+  listed = list.read_all()
   folder = grants.writable(options.into.path())
-  outcome = tasks.isolated(() => DigestIndex.add(folder, added)) catch tasks.StopReport(_) {
-    fail error.other("the index crashed, so add these digests again")
-  }
-
-  match outcome {
-    :ok => io.sync_parent(options.into.path())  // The folder may just have been renamed into place.
-    :failed(e) => fail index_error(options.into, e.message)
-    :timed_out | :canceled | :malformed => fail NoAnswer {}
-  }
-}
-
-pub fn remove(options: ChangeOptions) {
-  claim before DigestIndex.remove(_, digests) {
-    DigestList.next returned none and digests.size == digests_listed()
-  }
-
-  claim if succeeds {
-    DigestIndex.remove returned :ok and io.sync_parent returned _
-  }
-
-  var list = DigestList.open(options.file, if_refused: "nothing was removed")
-  removed = list.read_all()
-  folder = grants.writable(options.into.path())
-  outcome = tasks.isolated(() => DigestIndex.remove(folder, removed)) catch tasks.StopReport(_) {
-    fail error.other("the index crashed, so remove these digests again")
-  }
-
-  match outcome {
-    :ok => io.sync_parent(options.into.path())
-    :failed(e) => fail index_error(options.into, e.message)
-    :timed_out | :canceled | :malformed => fail NoAnswer {}
-  }
+  save(options.into, if_crashed: "{change.name} these digests again", () => {
+    match DigestIndex.apply(folder, change, listed) {
+      :ok => {}
+      :failed(e) => fail e
+      :timed_out | :canceled | :malformed => fail NoAnswer {}
+    }
+  })
 }
 
 pub fn mark(options: MarkOptions) {
@@ -216,16 +197,32 @@ pub fn mark(options: MarkOptions) {
   }
 
   folder = grants.writable(options.into.path())
-  outcome = tasks.isolated(() => DigestIndex.mark(folder)) catch tasks.StopReport(_) {
-    fail error.other("the index crashed, so mark it again")
+  number = save(options.into, if_crashed: "mark it again", () => {
+    match DigestIndex.mark(folder) {
+      :ok(newest) => newest
+      :failed(e) => fail e
+      :timed_out | :canceled | :malformed => fail NoAnswer {}
+    }
+  })
+
+  io.write_stdout("{number}\n")
+}
+
+// Runs a command's calls to the index, and words its crash or its error for the user.
+fn save<R: Copy + Owned, E: Copy>(
+  into: cli.File,
+  if_crashed: Str,
+  work: concurrent fn() -> R fails E | glue.LibraryError,
+) -> R {
+  saved = tasks.isolated(work) catch e {
+    match e {
+      tasks.StopReport(_) =>
+        fail error.other("the index crashed, so {system.unquoted_line(if_crashed)}")
+      glue.LibraryError(refusal) => fail index_error(into, refusal.message)
+      else => fail e
+    }
   }
 
-  match outcome {
-    :ok(number) => {
-      io.sync_parent(options.into.path())
-      io.write_stdout("{number}\n")
-    }
-    :failed(e) => fail index_error(options.into, e.message)
-    :timed_out | :canceled | :malformed => fail NoAnswer {}
-  }
+  io.sync_parent(into.path())  // The folder may be new, or just have been renamed into place.
+  saved
 }

@@ -49,12 +49,11 @@ static StetOutcome index_Draft_publish(Draft *self, StetOutcome ok(void)) {
   return outcome_of(error, ok);
 }
 
-static StetOutcome index_add(Text folder, TextList digests, StetOutcome ok(void)) {
-  return outcome_of(index_file_append(folder.data, c_strings(digests), digests.size), ok);
-}
-
-static StetOutcome index_remove(Text folder, TextList digests, StetOutcome ok(void)) {
-  return outcome_of(index_file_remove(folder.data, c_strings(digests), digests.size), ok);
+static StetOutcome index_apply(Text folder, Change change, TextList digests, StetOutcome ok(void)) {
+  const char *const *strings = c_strings(digests);
+  int error = change == Change_add ? index_file_append(folder.data, strings, digests.size)
+                                   : index_file_remove(folder.data, strings, digests.size);
+  return outcome_of(error, ok);
 }
 
 static StetOutcome index_mark(Text folder, StetOutcome ok(int64_t result)) {

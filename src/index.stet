@@ -8,6 +8,12 @@ pub data Answer { digest: Digest, is_stored: Bool }
 // A moment in an index's history. Its first mark is 1, and each later one is one more.
 pub type Mark = Int where it >= 1
 
+// What's done with a list of digests, and its word in a message.
+pub table Change | past_tense: Str {
+  add            | "added"
+  remove         | "removed"
+}
+
 // The name of an index's file, in its folder.
 pub const file_name = "digests"
 
@@ -35,12 +41,8 @@ pub port DigestIndex {
   // if the draft lacks the index's mode, or a group whose rights differ from everyone else's.
   Draft.publish(take self) keeps within forever -> ok | failed(glue.LibraryError)
 
-  // Adds all of the digests or none. Fails if the folder has no index.
-  add(folder: grants.Writable, digests: [Digest]) keeps within forever
-    -> ok | failed(glue.LibraryError)
-
-  // Takes all of the digests out, or none. Fails if the folder has no index.
-  remove(folder: grants.Writable, digests: [Digest]) keeps within forever
+  // Adds or removes all of the digests, or none. Fails if the folder has no index.
+  apply(folder: grants.Writable, change: Change, digests: [Digest]) keeps within forever
     -> ok | failed(glue.LibraryError)
 
   // Records the index's next mark. Fails if the folder has no index.

@@ -5,11 +5,11 @@ import ./samples { digest }
 fn create_store() { samples.create_index(grants.writable("store"), []) }
 
 fn store(digests: [Digest]) {
-  expect DigestIndex.add(grants.writable("store"), digests) is :ok
+  expect DigestIndex.apply(grants.writable("store"), :add, digests) is :ok
 }
 
 fn remove(digests: [Digest]) {
-  expect DigestIndex.remove(grants.writable("store"), digests) is :ok
+  expect DigestIndex.apply(grants.writable("store"), :remove, digests) is :ok
 }
 
 fn open_store() -> Index { Index.open(grants.readable("store")) }

@@ -8,28 +8,15 @@ import ./index { DigestIndex, Draft }
 
 fn run(command: Command) -> u8 {
   match command {
-    :create(options) => {
-      changes.create(options)
-      0
-    }
-    :add(options) => {
-      changes.add(options)
-      0
-    }
-    :remove(options) => {
-      changes.remove(options)
-      0
-    }
-    :mark(options) => {
-      changes.mark(options)
-      0
-    }
-    :replace(options) => {
-      changes.replace_index(options)
-      0
-    }
-    :diff(options) => if differ.diff_queue(options) { 0 } else { 1 }
+    :create(options) => changes.create(options)
+    :add(options) => changes.add_or_remove(:add, options)
+    :remove(options) => changes.add_or_remove(:remove, options)
+    :mark(options) => changes.mark(options)
+    :replace(options) => changes.replace_index(options)
+    :diff(options) => if not differ.diff_queue(options) { return 1 }
   }
+
+  0
 }
 
 fn main() -> u8 {
@@ -55,11 +42,11 @@ fn main() -> u8 {
   }
 
   claim if result == 0 {
-    not cli.read<Command> returned :add(_) or DigestIndex.add returned :ok
+    not cli.read<Command> returned :add(_) or DigestIndex.apply(change: :add) returned :ok
   }
 
   claim if result == 0 {
-    not cli.read<Command> returned :remove(_) or DigestIndex.remove returned :ok
+    not cli.read<Command> returned :remove(_) or DigestIndex.apply(change: :remove) returned :ok
   }
 
   claim if result == 0 {
@@ -72,12 +59,15 @@ fn main() -> u8 {
 
   // Nothing is saved from a list that wasn't read to its end, since the rest would look missing.
   claim before Draft.publish { io.Reader.read_line returned none }
-  claim before DigestIndex.add { io.Reader.read_line returned none }
-  claim before DigestIndex.remove { io.Reader.read_line returned none }
+  claim before DigestIndex.apply { io.Reader.read_line returned none }
 
   // No other command adds a digest or removes one.
-  claim before DigestIndex.add { cli.read<Command> returned :add(_) }
-  claim before DigestIndex.remove { cli.read<Command> returned :remove(_) }
+  claim before DigestIndex.apply(_, change, _) {
+    match change {
+      :add => cli.read<Command> returned :add(_)
+      :remove => cli.read<Command> returned :remove(_)
+    }
+  }
 
   // Only `write_index` makes an index, and it goes by the count and the mark on the command line.
   // So only `create` starts one, and only `replace` replaces one.
