@@ -23,15 +23,11 @@ static StetOutcome outcome_of(int error, StetOutcome ok(void)) {
   return error ? stet_fail("%s", index_strerror(error)) : ok();
 }
 
-static StetOutcome index_Draft_begin(Text folder, StetOutcome ok(Draft *result)) {
+static StetOutcome index_Draft_begin(Text folder, Purpose purpose, StetOutcome ok(Draft *result)) {
   IndexDraft *draft;
-  int error = index_draft_begin(folder.data, &draft);
-  return error ? stet_fail("%s", index_strerror(error)) : ok((Draft *)draft);
-}
-
-static StetOutcome index_Draft_begin_replacement(Text folder, int64_t since, StetOutcome ok(Draft *result)) {
-  IndexDraft *draft;
-  int error = index_draft_begin_replacement(folder.data, since, &draft);
+  int error = purpose.kind == Purpose_first_index
+                  ? index_draft_begin(folder.data, &draft)
+                  : index_draft_begin_replacement(folder.data, purpose.replacement, &draft);
   return error ? stet_fail("%s", index_strerror(error)) : ok((Draft *)draft);
 }
 

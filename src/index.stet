@@ -19,16 +19,18 @@ pub const file_name = "digests"
 
 pub foreign type Index
 
+// What a draft is to become.
+pub type Purpose = first_index | replacement(since: Mark)
+
 // An index that's still being written. If it's dropped, it leaves nothing behind.
 pub foreign type Draft
 
+// Each operation that waits has a result type of its own, so each needs its own match.
 pub port DigestIndex {
-  // Fails if the folder has an index. Changes and lookups wait for as long as the draft lasts.
-  Draft.begin(folder: grants.Writable) within forever -> ok(Draft) | failed(glue.LibraryError)
-
-  // Fails unless `since` is the index's newest mark, and isn't used up. Nothing waits for the
-  // draft.
-  Draft.begin_replacement(folder: grants.Writable, since: Mark) within forever
+  // A first index fails if the folder has one, and changes and lookups wait for as long as its
+  // draft lasts. A replacement fails unless its mark is the newest and isn't used up, and nothing
+  // waits.
+  Draft.begin(folder: grants.Writable, purpose: Purpose) within forever
     -> ok(Draft) | failed(glue.LibraryError)
 
   // The name of its file, in the index's folder.

@@ -140,7 +140,7 @@ test "the index agrees with a model, through marks and overlapping replacements"
         expect DigestIndex.mark(folder) == :ok(model.newest_mark)
       }
       :begin(listed) => {
-        begun = Draft.begin_replacement(folder, model.newest_mark)
+        begun = Draft.begin(folder, :replacement(model.newest_mark))
         expect (begun is :ok(_)) == model.is_mark_good
         :ok(draft) = take begun else continue
         var replacement = Replacement { draft, since: model.newest_mark, listed }

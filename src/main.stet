@@ -4,6 +4,7 @@ import io
 import ./changes
 import ./commands { Command }
 import ./differ
+import ./drafts
 import ./index { DigestIndex, Draft }
 
 fn run(command: Command) -> u8 {
@@ -69,14 +70,22 @@ fn main() -> u8 {
     }
   }
 
-  // Only `write_index` makes an index, and it goes by the count and the mark on the command line.
-  // So only `create` starts one, and only `replace` replaces one.
-  claim never uses Draft.publish except [changes.write_index]
-  claim before changes.write_index(_, _, _, count, since, _) {
-    match since {
-      none => any cli.read<Command> returned :create(given) { given.count == count }
-      some(mark) => any cli.read<Command> returned :replace(given) {
-        given.count == count and given.since.to_int() == mark
+  // Only `create` starts an index, and only `replace` replaces one. Each goes by the count on the
+  // command line, and `replace` by its mark.
+  claim never uses Draft.publish except [drafts.write_first_index, drafts.write_replacement]
+  claim before drafts.write_first_index(_, options) {
+    any cli.read<Command> returned :create(given) { given.count == options.count }
+  }
+
+  claim before drafts.write_replacement(_, options, _) {
+    any cli.read<Command> returned :replace(given) { given.count == options.count }
+  }
+
+  claim before Draft.begin(_, purpose) {
+    match purpose {
+      :first_index => cli.read<Command> returned :create(_)
+      :replacement(mark) => any cli.read<Command> returned :replace(given) {
+        given.since.to_int() == mark
       }
     }
   }

@@ -1,7 +1,7 @@
 // These tests run the real main on a simulated machine.
 import sim
 import server/scenarios { CommandResult, main_host, run_command, start_command, write_file }
-import ./changes { batch_size }
+import ./drafts { batch_size }
 import ./samples { digest, manifest }
 
 fn with_tool(scene: fn()) { scenarios.run(main, autostart: false, scene) }
