@@ -49,21 +49,13 @@ fn fill(edit draft: Draft, edit list: DigestList, count: Count?) {
     length += 1
     batch.push(digest)
     if batch.size == batch_size {
-      write_batch(edit draft, batch)
+      draft.write(batch)
       batch.clear()
     }
   }
 
   check_length(length, count)
-  write_batch(edit draft, batch)
-}
-
-fn write_batch(edit draft: Draft, batch: [Digest]) {
-  match draft.write(batch) {
-    :ok => {}
-    :failed(e) => fail e
-    :timed_out | :canceled | :malformed => fail NoAnswer {}
-  }
+  draft.write(batch)
 }
 
 // A list can't show that it's whole, since a pipe whose writer has died looks finished.
@@ -94,7 +86,7 @@ fn publish(take draft: Draft) {
 // that aren't blank. That has to be as many as `--count` says, or at least one if there's no count.
 spec fn has_whole_list(count: Count?) -> Bool {
   DigestList.next returned none
-    and (every Draft.write returned outcome { outcome is :ok })
+    and Draft.write never failed _
     and digests_written() == digests_listed()
     and if count is some(given) { digests_written() == given } else { digests_written() > 0 }
 }

@@ -36,7 +36,8 @@ pub port DigestIndex {
   // The name of its file, in the index's folder.
   Draft.name(self) readonly -> Text
 
-  Draft.write(edit self, digests: [Digest]) within forever -> ok | failed(glue.LibraryError)
+  // This takes no lock and makes no sync, so it isn't a wait.
+  Draft.write(edit self, digests: [Digest]) fails glue.LibraryError
 
   // Makes the draft the folder's index, all at once. A replacement keeps every change since its
   // mark, and uses the mark up. It fails if the mark has been overtaken or used up meanwhile, or

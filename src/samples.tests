@@ -14,6 +14,6 @@ pub fn manifest(name: Str, layers: [(Size, Int)]) -> Text {
 pub fn create_index(folder: grants.Writable, digests: [Digest]) {
   :ok(begun) = Draft.begin(folder, :first_index) else panic("the draft couldn't be begun")
   var draft = begun
-  expect draft.write(digests) is :ok
+  draft.write(digests)
   expect draft.publish() is :ok
 }
