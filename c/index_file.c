@@ -163,10 +163,11 @@ static int write_lines(FILE *stream, IndexPosition *end, const char *kind, const
   return 0;
 }
 
-static int write_mark(FILE *stream, IndexPosition *end, const char *kind, uint64_t number) {
-  char digits[21];
+enum { MARK_SIZE = 21 };
+
+static const char *format_mark(uint64_t number, char digits[MARK_SIZE]) {
   sprintf(digits, "%" PRIu64, number);
-  return write_lines(stream, end, kind, &(const char *){digits}, 1);
+  return digits;
 }
 
 // Makes the lines up to `end` part of the body.
@@ -251,7 +252,7 @@ static int writer_open(const char *path, Writer *writer) {
   return error;
 }
 
-static int begin_append(Writer *writer) {
+static int go_to_end(Writer *writer) {
   // Every append syncs the file's name, since whatever put it there may not have.
   if (fsync(writer->folder) != 0) return errno;
   // Drop whatever an append that crashed has left.
@@ -259,16 +260,19 @@ static int begin_append(Writer *writer) {
   return fseeko(writer->stream, writer->end.offset, SEEK_SET) == 0 ? 0 : errno;
 }
 
+static int append_and_close(Writer *writer, const char *kind, const char *const *texts,
+                            size_t count) {
+  int error = go_to_end(writer);
+  if (!error) error = write_lines(writer->stream, &writer->end, kind, texts, count);
+  if (!error) error = commit(writer->stream, writer->end);
+  writer_close(writer);
+  return error;
+}
+
 static int append(const char *path, const char *kind, const char *const *digests, size_t count) {
   Writer writer;
   int error = writer_open(path, &writer);
-  if (error) return error;
-
-  error = begin_append(&writer);
-  if (!error) error = write_lines(writer.stream, &writer.end, kind, digests, count);
-  if (!error) error = commit(writer.stream, writer.end);
-  writer_close(&writer);
-  return error;
+  return error ? error : append_and_close(&writer, kind, digests, count);
 }
 
 int index_file_append(const char *path, const char *const *digests, size_t count) {
@@ -285,11 +289,9 @@ int index_file_mark(const char *path, uint64_t *number) {
   if (error) return error;
 
   *number = writer.newest.number + 1;
-  error = begin_append(&writer);
-  if (!error) error = write_mark(writer.stream, &writer.end, MARK, *number);
-  if (!error) error = commit(writer.stream, writer.end);
-  writer_close(&writer);
-  return error;
+  char digits[MARK_SIZE];
+  const char *text = format_mark(*number, digits);
+  return append_and_close(&writer, MARK, &text, 1);
 }
 
 int index_file_open_locked(const char *path, int *lock, FILE **stream, IndexPosition *end) {
@@ -469,6 +471,12 @@ static int put_in_place(IndexDraft *draft, int folder) {
   return fsync(folder) == 0 ? 0 : errno;
 }
 
+static int write_used_mark(IndexDraft *draft) {
+  char digits[MARK_SIZE];
+  const char *text = format_mark(draft->since, digits);
+  return write_lines(draft->stream, &draft->end, USED_MARK, &text, 1);
+}
+
 static int copy_change(void *context, const char *digest, bool is_stored) {
   IndexDraft *draft = context;
   return write_lines(draft->stream, &draft->end, is_stored ? ADDITION : REMOVAL, &digest, 1);
@@ -493,7 +501,7 @@ static int publish_replacement(IndexDraft *draft) {
 
   error = check_mark(old.newest, draft->since);
   if (!error && !is_same_file(old.stream, draft->replaced)) error = INDEX_SWAPPED;
-  if (!error) error = write_mark(draft->stream, &draft->end, USED_MARK, draft->since);
+  if (!error) error = write_used_mark(draft);
   if (!error) error = index_file_read(old.stream, &old.newest.line, old.end, copy_change, draft);
   if (!error) error = check_permissions(draft->stream, old.stream);
   if (!error) error = put_in_place(draft, old.folder);

@@ -19,16 +19,16 @@ static const char *const *c_strings(TextList digests) {
   return strings;
 }
 
-static StetOutcome outcome_of(int error, StetOutcome ok(void)) {
-  return error ? stet_fail("%s", index_strerror(error)) : ok();
-}
+// This is a macro since each operation's `ok` has its own type, and is only called if there's no error.
+// `error` is read twice, so pass a variable.
+#define OUTCOME_OF(error, success) ((error) ? stet_fail("%s", index_strerror(error)) : (success))
 
 static StetOutcome index_Draft_begin(Text folder, Purpose purpose, StetOutcome ok(Draft *result)) {
   IndexDraft *draft;
   int error = purpose.kind == Purpose_first_index
                   ? index_draft_begin(folder.data, &draft)
                   : index_draft_begin_replacement(folder.data, purpose.replacement, &draft);
-  return error ? stet_fail("%s", index_strerror(error)) : ok((Draft *)draft);
+  return OUTCOME_OF(error, ok((Draft *)draft));
 }
 
 static void index_free_Draft(Draft *self) { index_draft_close((IndexDraft *)self); }
@@ -36,26 +36,27 @@ static void index_free_Draft(Draft *self) { index_draft_close((IndexDraft *)self
 static Text index_Draft_name(Draft *self) { return stet_string(index_draft_name((IndexDraft *)self)); }
 
 static StetOutcome index_Draft_write(Draft *self, TextList digests, StetOutcome ok(void)) {
-  return outcome_of(index_draft_write((IndexDraft *)self, c_strings(digests), digests.size), ok);
+  int error = index_draft_write((IndexDraft *)self, c_strings(digests), digests.size);
+  return OUTCOME_OF(error, ok());
 }
 
 static StetOutcome index_Draft_publish(Draft *self, StetOutcome ok(void)) {
   int error = index_draft_publish((IndexDraft *)self);
   index_free_Draft(self);
-  return outcome_of(error, ok);
+  return OUTCOME_OF(error, ok());
 }
 
 static StetOutcome index_apply(Text folder, Change change, TextList digests, StetOutcome ok(void)) {
   const char *const *strings = c_strings(digests);
   int error = change == Change_add ? index_file_append(folder.data, strings, digests.size)
                                    : index_file_remove(folder.data, strings, digests.size);
-  return outcome_of(error, ok);
+  return OUTCOME_OF(error, ok());
 }
 
 static StetOutcome index_mark(Text folder, StetOutcome ok(int64_t result)) {
   uint64_t number;
   int error = index_file_mark(folder.data, &number);
-  return error ? stet_fail("%s", index_strerror(error)) : ok(number);
+  return OUTCOME_OF(error, ok(number));
 }
 
 static atomic_bool was_suspended;
@@ -106,5 +107,5 @@ static StetOutcome index_Index_look_up(Index *self, TextList digests, StetOutcom
   if (atomic_exchange(&was_suspended, false)) return ok((AnswerListOrNone){.is_some = false});
   // The sandbox follows a symbolic link just once, as the whole program starts.
   if (error == EACCES) return stet_fail("permission denied (if a link to the folder has moved, start the differ again)");
-  return error ? stet_fail("%s", index_strerror(error)) : ok((AnswerListOrNone){.is_some = true, .value = answers});
+  return OUTCOME_OF(error, ok((AnswerListOrNone){.is_some = true, .value = answers}));
 }
