@@ -18,6 +18,6 @@ typedef void DigestIndexReply(void *context, const char *digest, bool is_stored)
 
 // Waits until the index has all that its file holds, including what's stored during the wait, and
 // then calls `reply` for each digest, in order. If the index can't be completed, it gives no
-// replies, and returns an error (index_file.h).
+// replies, and returns an error (index_error.h).
 int digest_index_look_up(DigestIndex *index, const char *const *digests, size_t count,
                          DigestIndexReply *reply, void *context);

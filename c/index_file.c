@@ -12,68 +12,10 @@
 #include <sys/stat.h>
 #include <unistd.h>
 
-#include "fnv.h"
-
-#define FILE_NAME "digests"
-#define DRAFT_NAME "digests.new"
-#define MAGIC "layer-index "
-
-// What a line of the body starts with. A digest starts with a letter or a digit.
-#define ADDITION ""
-#define REMOVAL "-"
-#define MARK "#mark "
-#define USED_MARK "#used "
-
-// The version is one digit, and the other three numbers 16. Each has a space or a newline after it.
-enum { HEADER_SIZE = sizeof MAGIC - 1 + 2 + 3 * 17 };
-
 enum {
   SHORT_REST = 64 * 1024,  // About a thousand lines, which take under a millisecond to read.
   LAST_ROUND = 3,
 };
-
-IndexPosition index_file_start(void) { return (IndexPosition){HEADER_SIZE, FNV_START, false}; }
-
-const char *index_strerror(int error) {
-  if (error == INDEX_ABSENT) return "the folder has no index";
-  if (error == INDEX_DAMAGED) return "the index's file is damaged";
-  if (error == INDEX_EXISTS) return "the folder already has an index";
-  if (error == INDEX_NOT_A_DRAFT) return "another file has the name " DRAFT_NAME ", so move it away";
-  if (error == INDEX_WRONG_MARK) return "that isn't the index's newest mark";
-  if (error == INDEX_USED_MARK) return "a replacement has already used up that mark";
-  if (error == INDEX_SWAPPED) return "another index has taken the place of the one with that mark";
-  if (error == INDEX_WRONG_PERMISSIONS) return "the index's mode or group has just changed";
-  return strerror(error);
-}
-
-static void format_header(IndexPosition end, char header[HEADER_SIZE + 1]) {
-  int size = sprintf(header, MAGIC "%c %016" PRIx64 " %016" PRIx64 " ",
-                     end.has_removals ? '2' : '1', end.offset, end.checksum);
-  sprintf(header + size, "%016" PRIx64 "\n", fnv_add(FNV_START, header, size));
-}
-
-// The header lies within one sector, which a disk writes whole.
-static int write_header(int file, IndexPosition end) {
-  char header[HEADER_SIZE + 1];
-  format_header(end, header);
-  ssize_t written = pwrite(file, header, HEADER_SIZE, 0);
-  if (written < 0) return errno;
-  if (written < HEADER_SIZE) return EIO;
-  return fsync(file) == 0 ? 0 : errno;
-}
-
-static int read_header(int file, IndexPosition *end) {
-  char header[HEADER_SIZE + 1] = {0}, expected[HEADER_SIZE + 1], version;
-  struct stat status;
-  if (pread(file, header, HEADER_SIZE, 0) < 0 || fstat(file, &status) != 0) return errno;
-  const char *format = MAGIC "%c %16" SCNx64 " %16" SCNx64;
-  if (sscanf(header, format, &version, &end->offset, &end->checksum) != 3) return INDEX_DAMAGED;
-
-  end->has_removals = version == '2';
-  format_header(*end, expected);
-  if (memcmp(header, expected, HEADER_SIZE) != 0) return INDEX_DAMAGED;
-  return HEADER_SIZE <= end->offset && end->offset <= (uint64_t)status.st_size ? 0 : INDEX_DAMAGED;
-}
 
 static int wait_for_lock(int file, int lock_kind) {
   while (flock(file, lock_kind) != 0) {
@@ -95,10 +37,10 @@ static int lock_folder(const char *path, int lock_kind, int *folder) {
 // Opens the file, locks it until *stream is closed, and reads where its body ends. The caller holds
 // the folder's lock, but that guards only the name, since another folder may link to the same file.
 static int open_file(int folder, int access, FILE **stream, IndexPosition *end) {
-  int file = openat(folder, FILE_NAME, access | O_CLOEXEC);
+  int file = openat(folder, INDEX_FILE_NAME, access | O_CLOEXEC);
   if (file < 0) return errno == ENOENT ? INDEX_ABSENT : errno;
   int error = wait_for_lock(file, access == O_RDONLY ? LOCK_SH : LOCK_EX);
-  if (!error) error = read_header(file, end);
+  if (!error) error = index_file_read_header(file, end);
   if (!error && !(*stream = fdopen(file, access == O_RDONLY ? "r" : "r+"))) error = errno;
   if (error) close(file);
   return error;
@@ -113,92 +55,13 @@ bool index_file_may_finish(IndexPosition position, IndexPosition end, unsigned r
   return end.offset <= position.offset + SHORT_REST || round >= LAST_ROUND;
 }
 
-static void advance(IndexPosition *position, const char *bytes, size_t size) {
-  position->offset += size;
-  position->checksum = fnv_add(position->checksum, bytes, size);
-}
-
-// As index_file_read, but for every kind of line. *position is at the line's start during `visit`.
-static int read_lines(FILE *stream, IndexPosition *position, IndexPosition end,
-                      int (*visit)(void *context, const char *line), void *context) {
-  // A seek reads a block, and most lookups have nothing to read.
-  if (position->offset < end.offset && fseeko(stream, position->offset, SEEK_SET)) return errno;
-
-  char *line = NULL;
-  size_t capacity = 0;
-  int error = 0;
-  while (!error && position->offset < end.offset) {
-    ssize_t size = getline(&line, &capacity, stream);
-    if (size < 0) {
-      error = feof(stream) ? INDEX_DAMAGED : errno;
-      break;
-    }
-
-    IndexPosition next = *position;
-    advance(&next, line, size);
-    line[size - 1] = '\0';  // If this wasn't a newline, the checksum won't match.
-    next.has_removals |= line[0] == REMOVAL[0];
-    error = visit(context, line);
-    if (!error) *position = next;
-  }
-
-  free(line);
-  if (error) return error;
-  bool is_intact = position->offset == end.offset && position->checksum == end.checksum;
-  return is_intact ? 0 : INDEX_DAMAGED;
-}
-
-// Writes a line for each text, which starts with `kind`.
-static int write_lines(FILE *stream, IndexPosition *end, const char *kind, const char *const *texts,
-                       size_t count) {
-  for (size_t i = 0; i < count; i++) {
-    if (kind[0] && fputs(kind, stream) == EOF) return errno;
-    if (fputs(texts[i], stream) == EOF || fputc('\n', stream) == EOF) return errno;
-    advance(end, kind, strlen(kind));
-    advance(end, texts[i], strlen(texts[i]));
-    advance(end, "\n", 1);
-    end->has_removals |= kind[0] == REMOVAL[0];
-  }
-
-  return 0;
-}
-
-enum { MARK_SIZE = 21 };
-
-static const char *format_mark(uint64_t number, char digits[MARK_SIZE]) {
-  sprintf(digits, "%" PRIu64, number);
-  return digits;
-}
-
-// Makes the lines up to `end` part of the body.
-static int commit(FILE *stream, IndexPosition end) {
-  if (fflush(stream) != 0 || fsync(fileno(stream)) != 0) return errno;
-  return write_header(fileno(stream), end);
-}
-
-typedef struct {
-  uint64_t number;  // 0 if there has been no mark.
-  bool is_used;
-  IndexPosition line;
-} Mark;
-
 // The index's file, checked up to its end, and kept from everyone else until it's closed.
 typedef struct {
   int folder;    // Locked.
   FILE *stream;  // Locked.
   IndexPosition end;
-  Mark newest;
+  IndexMark newest;
 } Writer;
-
-static int note_mark(void *context, const char *line) {
-  Writer *writer = context;
-  if (line[0] != MARK[0]) return 0;
-  Mark *mark = &writer->newest;
-  mark->line = writer->end;
-  mark->is_used = sscanf(line, USED_MARK "%" SCNu64, &mark->number) == 1;
-  if (!mark->is_used) sscanf(line, MARK "%" SCNu64, &mark->number);
-  return 0;
-}
 
 static bool is_same_file(FILE *one, FILE *other) {
   struct stat a, b;
@@ -220,7 +83,7 @@ static int writer_lock(const char *path, Writer *writer, FILE *checked, IndexPos
     close(writer->folder);
   } else if (!is_same_file(writer->stream, checked)) {
     writer->end = index_file_start();
-    writer->newest = (Mark){0};
+    writer->newest = (IndexMark){0};
   }
 
   return error;
@@ -235,7 +98,7 @@ static int writer_open(const char *path, Writer *writer) {
 
   *writer = (Writer){.end = index_file_start()};
   for (unsigned round = 0;; round++) {
-    if (!error) error = read_lines(checked, &writer->end, end, note_mark, writer);
+    if (!error) error = index_file_check(checked, &writer->end, end, &writer->newest);
     if (!error) error = writer_lock(path, writer, checked, &end);
     if (error || index_file_may_finish(writer->end, end, round)) break;
 
@@ -247,7 +110,7 @@ static int writer_open(const char *path, Writer *writer) {
 
   fclose(checked);
   if (error) return error;
-  error = read_lines(writer->stream, &writer->end, end, note_mark, writer);
+  error = index_file_check(writer->stream, &writer->end, end, &writer->newest);
   if (error) writer_close(writer);
   return error;
 }
@@ -263,8 +126,8 @@ static int go_to_end(Writer *writer) {
 static int append_and_close(Writer *writer, const char *kind, const char *const *texts,
                             size_t count) {
   int error = go_to_end(writer);
-  if (!error) error = write_lines(writer->stream, &writer->end, kind, texts, count);
-  if (!error) error = commit(writer->stream, writer->end);
+  if (!error) error = index_file_write(writer->stream, &writer->end, kind, texts, count);
+  if (!error) error = index_file_commit(writer->stream, writer->end);
   writer_close(writer);
   return error;
 }
@@ -276,11 +139,11 @@ static int append(const char *path, const char *kind, const char *const *digests
 }
 
 int index_file_append(const char *path, const char *const *digests, size_t count) {
-  return append(path, ADDITION, digests, count);
+  return append(path, ADDITION_LINE, digests, count);
 }
 
 int index_file_remove(const char *path, const char *const *digests, size_t count) {
-  return append(path, REMOVAL, digests, count);
+  return append(path, REMOVAL_LINE, digests, count);
 }
 
 int index_file_mark(const char *path, uint64_t *number) {
@@ -289,9 +152,9 @@ int index_file_mark(const char *path, uint64_t *number) {
   if (error) return error;
 
   *number = writer.newest.number + 1;
-  char digits[MARK_SIZE];
-  const char *text = format_mark(*number, digits);
-  return append_and_close(&writer, MARK, &text, 1);
+  char digits[INDEX_MARK_SIZE];
+  const char *text = index_file_format_mark(*number, digits);
+  return append_and_close(&writer, MARK_LINE, &text, 1);
 }
 
 int index_file_open_locked(const char *path, int *lock, FILE **stream, IndexPosition *end) {
@@ -311,26 +174,9 @@ int index_file_open(const char *path, FILE **stream, IndexPosition *end) {
   return error;
 }
 
-typedef struct {
-  IndexVisitor *visit;
-  void *context;
-} DigestReader;
-
-static int visit_digest(void *context, const char *line) {
-  DigestReader *reader = context;
-  if (line[0] == MARK[0]) return 0;
-  bool is_removal = line[0] == REMOVAL[0];
-  return reader->visit(reader->context, is_removal ? line + 1 : line, !is_removal);
-}
-
-int index_file_read(FILE *stream, IndexPosition *position, IndexPosition end, IndexVisitor *visit,
-                    void *context) {
-  return read_lines(stream, position, end, visit_digest, &(DigestReader){visit, context});
-}
-
 struct IndexDraft {
   int folder;  // Locked for as long as the draft lasts, unless it's a replacement.
-  char name[sizeof DRAFT_NAME + 17];
+  char name[sizeof INDEX_DRAFT_NAME + 17];
   FILE *stream;
   IndexPosition end;
 
@@ -345,19 +191,19 @@ struct IndexDraft {
 static int remove_old_draft(int folder, const char *name) {
   int file = openat(folder, name, O_RDONLY | O_NOFOLLOW | O_NONBLOCK | O_CLOEXEC);
   if (file < 0) return errno == ENOENT ? 0 : errno == ELOOP ? INDEX_NOT_A_DRAFT : errno;
-  char start[sizeof MAGIC] = {0};
+  char start[sizeof INDEX_MAGIC] = {0};
   int error = pread(file, start, sizeof start - 1, 0) < 0 ? errno : 0;
   close(file);
   if (error) return error;
 
-  if (start[0] != '\0' && strcmp(start, MAGIC) != 0) return INDEX_NOT_A_DRAFT;
+  if (start[0] != '\0' && strcmp(start, INDEX_MAGIC) != 0) return INDEX_NOT_A_DRAFT;
   return unlinkat(folder, name, 0) == 0 ? 0 : errno;
 }
 
 static int create_draft_file(IndexDraft *draft, mode_t mode) {
   int file = openat(draft->folder, draft->name, O_WRONLY | O_CREAT | O_EXCL | O_CLOEXEC, mode);
   if (file < 0) return errno;
-  if (lseek(file, HEADER_SIZE, SEEK_SET) >= 0 && (draft->stream = fdopen(file, "w"))) return 0;
+  if (lseek(file, draft->end.offset, SEEK_SET) >= 0 && (draft->stream = fdopen(file, "w"))) return 0;
   int error = errno;
   close(file);
   return error;
@@ -365,13 +211,13 @@ static int create_draft_file(IndexDraft *draft, mode_t mode) {
 
 static int open_first_draft(IndexDraft *draft) {
   struct stat status;
-  if (fstatat(draft->folder, FILE_NAME, &status, AT_SYMLINK_NOFOLLOW) == 0) return INDEX_EXISTS;
-  int error = errno == ENOENT ? remove_old_draft(draft->folder, DRAFT_NAME) : errno;
+  if (fstatat(draft->folder, INDEX_FILE_NAME, &status, AT_SYMLINK_NOFOLLOW) == 0) return INDEX_EXISTS;
+  int error = errno == ENOENT ? remove_old_draft(draft->folder, INDEX_DRAFT_NAME) : errno;
   return error ? error : create_draft_file(draft, 0666);
 }
 
 int index_draft_begin(const char *path, IndexDraft **draft) {
-  IndexDraft begun = {.name = DRAFT_NAME, .end = index_file_start()};
+  IndexDraft begun = {.name = INDEX_DRAFT_NAME, .end = index_file_start()};
   if (!(*draft = malloc(sizeof **draft))) return ENOMEM;
   int error = lock_folder(path, LOCK_EX, &begun.folder);
   if (!error && (error = open_first_draft(&begun))) close(begun.folder);
@@ -380,14 +226,14 @@ int index_draft_begin(const char *path, IndexDraft **draft) {
   return error;
 }
 
-static int check_mark(Mark newest, uint64_t since) {
+static int check_mark(IndexMark newest, uint64_t since) {
   if (newest.number == 0 || newest.number != since) return INDEX_WRONG_MARK;
   return newest.is_used ? INDEX_USED_MARK : 0;
 }
 
 static bool is_replacement_name(const char *name) {
-  if (strncmp(name, DRAFT_NAME ".", sizeof DRAFT_NAME) != 0) return false;
-  const char *digits = name + sizeof DRAFT_NAME;
+  if (strncmp(name, INDEX_DRAFT_NAME ".", sizeof INDEX_DRAFT_NAME) != 0) return false;
+  const char *digits = name + sizeof INDEX_DRAFT_NAME;
   return strlen(digits) == 16 && strspn(digits, "0123456789abcdef") == 16;
 }
 
@@ -425,7 +271,7 @@ static int open_replacement(IndexDraft *draft) {
   struct stat old;
   if (getentropy(&random, sizeof random) != 0) return errno;
   if (fstat(fileno(draft->replaced), &old) != 0) return errno;
-  sprintf(draft->name, DRAFT_NAME ".%016" PRIx64, random);
+  sprintf(draft->name, INDEX_DRAFT_NAME ".%016" PRIx64, random);
 
   remove_dead_replacements(draft->folder);
   // It gets the old file's permissions, whatever the umask, or builds might be unable to add to it.
@@ -460,26 +306,26 @@ int index_draft_begin_replacement(const char *path, uint64_t since, IndexDraft *
 const char *index_draft_name(const IndexDraft *draft) { return draft->name; }
 
 int index_draft_write(IndexDraft *draft, const char *const *digests, size_t count) {
-  return write_lines(draft->stream, &draft->end, ADDITION, digests, count);
+  return index_file_write(draft->stream, &draft->end, ADDITION_LINE, digests, count);
 }
 
 // The caller holds the folder's lock.
 static int put_in_place(IndexDraft *draft, int folder) {
-  int error = commit(draft->stream, draft->end);
+  int error = index_file_commit(draft->stream, draft->end);
   if (error) return error;
-  if (renameat(draft->folder, draft->name, folder, FILE_NAME) != 0) return errno;
+  if (renameat(draft->folder, draft->name, folder, INDEX_FILE_NAME) != 0) return errno;
   return fsync(folder) == 0 ? 0 : errno;
 }
 
 static int write_used_mark(IndexDraft *draft) {
-  char digits[MARK_SIZE];
-  const char *text = format_mark(draft->since, digits);
-  return write_lines(draft->stream, &draft->end, USED_MARK, &text, 1);
+  char digits[INDEX_MARK_SIZE];
+  const char *text = index_file_format_mark(draft->since, digits);
+  return index_file_write(draft->stream, &draft->end, USED_MARK_LINE, &text, 1);
 }
 
 static int copy_change(void *context, const char *digest, bool is_stored) {
   IndexDraft *draft = context;
-  return write_lines(draft->stream, &draft->end, is_stored ? ADDITION : REMOVAL, &digest, 1);
+  return index_file_write(draft->stream, &draft->end, is_stored ? ADDITION_LINE : REMOVAL_LINE, &digest, 1);
 }
 
 static int check_permissions(FILE *draft, FILE *replaced) {

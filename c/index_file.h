@@ -1,50 +1,7 @@
-// The index's file, which is named "digests" in the index's folder. It's text:
-//
-//   layer-index VERSION END BODY_CHECKSUM HEADER_CHECKSUM
-//   sha256:...     This digest is stored.
-//   -sha256:...    This one was removed.
-//   #mark 3        The lines below came after this mark.
-//   #used 3        The same, but the lines above are the list that replaced the index since it.
-//
-// The last line that names a digest decides. VERSION is 1, or 2 if the body has a removal. So a
-// release that would skip that line, and call the layer shared, refuses the file.
-//
-// The header has a fixed size, and its numbers are in hex. The body runs from there to the offset
-// END. An append syncs its lines before it moves END past them, so a crash leaves all of them or
-// none, and whatever lies beyond END is ignored. Bytes before END never change.
-//
-// A lost or altered line would make a stored layer look missing, so a file that doesn't match its
-// header is refused as a whole.
-//
+// Locks the index's file, appends to it, and makes a new one.
 // Whoever reads the header or writes takes an flock on the folder, and then one on the file.
 #pragma once
-#include <stdbool.h>
-#include <stddef.h>
-#include <stdint.h>
-#include <stdio.h>
-
-// The index's functions return 0, an errno value, or one of these.
-enum {
-  INDEX_ABSENT = -1,
-  INDEX_DAMAGED = -2,
-  INDEX_EXISTS = -3,
-  INDEX_NOT_A_DRAFT = -4,
-  INDEX_WRONG_MARK = -5,
-  INDEX_USED_MARK = -6,
-  INDEX_SWAPPED = -7,
-  INDEX_WRONG_PERMISSIONS = -8,
-};
-
-const char *index_strerror(int error);
-
-// A place in the file, with what a header would say of the body up to it.
-typedef struct {
-  uint64_t offset;
-  uint64_t checksum;
-  bool has_removals;
-} IndexPosition;
-
-IndexPosition index_file_start(void);
+#include "index_format.h"
 
 // A new file, which gets its name only once it has all of its digests. After an error from any
 // call on it, all that's left to do is to close it.
@@ -94,11 +51,3 @@ int index_file_open_locked(const char *folder, int *lock, FILE **stream, IndexPo
 // lets go of its locks, reads it, and asks again with the next `round`, counting from 0. After a
 // few rounds the answer is yes, or writers could always stay ahead.
 bool index_file_may_finish(IndexPosition position, IndexPosition end, unsigned round);
-
-// Is told that a digest was added, or else removed. Returns 0 or an error.
-typedef int IndexVisitor(void *context, const char *digest, bool is_stored);
-
-// Passes each digest from *position up to `end` to `visit`, and moves *position past it. Stops if
-// `visit` returns an error. The digests are known to be intact only once this has returned 0.
-int index_file_read(FILE *stream, IndexPosition *position, IndexPosition end, IndexVisitor *visit,
-                    void *context);

@@ -1,6 +1,6 @@
 // The C side of index.stet.
 // files: c
-// cc: -pthread -Ic c/digest_index.c c/digest_set.c c/index_file.c
+// cc: -pthread -Ic c/digest_index.c c/digest_set.c c/index_error.c c/index_file.c c/index_format.c
 #include "stet.h"
 
 #include <errno.h>
