@@ -4,10 +4,9 @@
 #include <pthread.h>
 #include <stdlib.h>
 #include <string.h>
-#include <unistd.h>
 
 #include "digest_set.h"
-#include "index_file.h"
+#include "index_locks.h"
 
 struct DigestIndex {
   char *folder;
@@ -69,50 +68,33 @@ static int forget_if_replaced(DigestIndex *index, FILE *stream, IndexPosition en
 }
 
 // Reads whatever the index doesn't have yet: all of the file at first, and later what was appended.
-// That can take minutes, so writers carry on meanwhile.
-static int catch_up(DigestIndex *index) {
-  FILE *stream;
-  IndexPosition end;
-  int error = index_file_open(index->folder, &stream, &end);
-  if (error) return error;
+static int load_ahead(void *context, FILE *stream, IndexPosition end) {
+  DigestIndex *index = context;
   index->has_opened_file = true;
-
-  error = forget_if_replaced(index, stream, end);
+  int error = forget_if_replaced(index, stream, end);
   if (!error) error = load(index, stream, end);
   fclose(stream);
   return error;
 }
 
-// Reads what was appended during catch_up, unless that's long. Appends wait, or they could always
-// stay ahead.
-static int read_rest(DigestIndex *index, unsigned round, bool *is_done) {
-  int lock;
-  FILE *stream;
-  IndexPosition end;
-  int error = index_file_open_locked(index->folder, &lock, &stream, &end);
-  if (error) return error;
+// A copy of the file needn't be loaded again, so it's the checksum that shows a replacement.
+static IndexPosition loaded_up_to(void *context, FILE *stream) {
+  (void)stream;
+  return ((DigestIndex *)context)->loaded;
+}
 
-  if (index_file_may_finish(index->loaded, end, round)) {
-    error = load(index, stream, end);
-    *is_done = !error;
-  }
-
-  fclose(stream);
-  close(lock);
-  return error;
+// A file that was replaced meanwhile only looks damaged here. load_ahead will tell which it is.
+static int load_rest(void *index, FILE *stream, IndexPosition end) {
+  int error = load(index, stream, end);
+  return error == INDEX_DAMAGED ? INDEX_TRY_AGAIN : error;
 }
 
 static int bring_up_to_date(DigestIndex *index) {
-  bool is_done = false;
-  for (unsigned round = 0; !is_done; round++) {
-    int error = catch_up(index);
-    if (error) return error;
-    // If the file was replaced meanwhile, it only looks damaged. catch_up will tell which it is.
-    error = read_rest(index, round, &is_done);
-    if (error && error != INDEX_DAMAGED) return error;
-  }
-
-  return 0;
+  LockedIndex locked;
+  IndexFollower follower = {load_ahead, loaded_up_to, load_rest, index};
+  int error = index_catch_up(index->folder, INDEX_TO_READ, follower, &locked);
+  if (!error) index_close(&locked);
+  return error;
 }
 
 bool digest_index_has_opened_file(const DigestIndex *index) { return index->has_opened_file; }

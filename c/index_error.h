@@ -10,6 +10,7 @@ enum {
   INDEX_USED_MARK = -6,
   INDEX_SWAPPED = -7,
   INDEX_WRONG_PERMISSIONS = -8,
+  INDEX_TRY_AGAIN = -9,  // This goes no further than index_catch_up.
 };
 
 const char *index_strerror(int error);

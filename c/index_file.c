@@ -12,122 +12,63 @@
 #include <sys/stat.h>
 #include <unistd.h>
 
-enum {
-  SHORT_REST = 64 * 1024,  // About a thousand lines, which take under a millisecond to read.
-  LAST_ROUND = 3,
-};
-
-static int wait_for_lock(int file, int lock_kind) {
-  while (flock(file, lock_kind) != 0) {
-    if (errno != EINTR) return errno;
-  }
-
-  return 0;
-}
-
-// Opens the folder, and waits for its lock, which lasts until *folder is closed.
-static int lock_folder(const char *path, int lock_kind, int *folder) {
-  *folder = open(path, O_RDONLY | O_DIRECTORY | O_CLOEXEC);
-  if (*folder < 0) return errno;
-  int error = wait_for_lock(*folder, lock_kind);
-  if (error) close(*folder);
-  return error;
-}
-
-// Opens the file, locks it until *stream is closed, and reads where its body ends. The caller holds
-// the folder's lock, but that guards only the name, since another folder may link to the same file.
-static int open_file(int folder, int access, FILE **stream, IndexPosition *end) {
-  int file = openat(folder, INDEX_FILE_NAME, access | O_CLOEXEC);
-  if (file < 0) return errno == ENOENT ? INDEX_ABSENT : errno;
-  int error = wait_for_lock(file, access == O_RDONLY ? LOCK_SH : LOCK_EX);
-  if (!error) error = index_file_read_header(file, end);
-  if (!error && !(*stream = fdopen(file, access == O_RDONLY ? "r" : "r+"))) error = errno;
-  if (error) close(file);
-  return error;
-}
-
-// Lets others go ahead, and leaves both open.
-static int unlock(int folder, FILE *stream) {
-  return flock(fileno(stream), LOCK_UN) == 0 && flock(folder, LOCK_UN) == 0 ? 0 : errno;
-}
-
-bool index_file_may_finish(IndexPosition position, IndexPosition end, unsigned round) {
-  return end.offset <= position.offset + SHORT_REST || round >= LAST_ROUND;
-}
+#include "index_locks.h"
 
 // The index's file, checked up to its end, and kept from everyone else until it's closed.
 typedef struct {
-  int folder;    // Locked.
-  FILE *stream;  // Locked.
+  LockedIndex index;
   IndexPosition end;
   IndexMark newest;
+  FILE *checked;  // While it's being opened, the file that `end` and `newest` describe, or NULL.
 } Writer;
 
-static bool is_same_file(FILE *one, FILE *other) {
-  struct stat a, b;
-  if (fstat(fileno(one), &a) != 0 || fstat(fileno(other), &b) != 0) return false;
-  return a.st_dev == b.st_dev && a.st_ino == b.st_ino;
+static int check_lines(void *context, FILE *stream, IndexPosition end) {
+  Writer *writer = context;
+  return index_file_check(stream, &writer->end, end, &writer->newest);
 }
 
-static void writer_close(Writer *writer) {
-  fclose(writer->stream);
-  close(writer->folder);
+static int check_ahead(void *context, FILE *stream, IndexPosition end) {
+  Writer *writer = context;
+  writer->checked = stream;  // It stays open, so that no other file can be taken for it.
+  return check_lines(writer, stream, end);
 }
 
-// Locks the index, and finds its end. writer->end and writer->newest describe the file `checked`,
-// so they start again if another has taken its name.
-static int writer_lock(const char *path, Writer *writer, FILE *checked, IndexPosition *end) {
-  int error = lock_folder(path, LOCK_EX, &writer->folder);
-  if (error) return error;
-  if ((error = open_file(writer->folder, O_RDWR, &writer->stream, end))) {
-    close(writer->folder);
-  } else if (!is_same_file(writer->stream, checked)) {
+// The check starts again if another file has taken the index's name.
+static IndexPosition resume_check(void *context, FILE *stream) {
+  Writer *writer = context;
+  if (!index_is_same_file(stream, writer->checked)) {
     writer->end = index_file_start();
     writer->newest = (IndexMark){0};
   }
 
-  return error;
+  fclose(writer->checked);
+  writer->checked = NULL;
+  return writer->end;
 }
 
-// All but the last of the body is checked without the locks, so that nobody has to wait for that.
 static int writer_open(const char *path, Writer *writer) {
-  FILE *checked;
-  IndexPosition end;
-  int error = index_file_open(path, &checked, &end);
-  if (error) return error;
-
   *writer = (Writer){.end = index_file_start()};
-  for (unsigned round = 0;; round++) {
-    if (!error) error = index_file_check(checked, &writer->end, end, &writer->newest);
-    if (!error) error = writer_lock(path, writer, checked, &end);
-    if (error || index_file_may_finish(writer->end, end, round)) break;
-
-    error = unlock(writer->folder, writer->stream);
-    close(writer->folder);
-    fclose(checked);
-    checked = writer->stream;
-  }
-
-  fclose(checked);
-  if (error) return error;
-  error = index_file_check(writer->stream, &writer->end, end, &writer->newest);
-  if (error) writer_close(writer);
+  IndexFollower follower = {check_ahead, resume_check, check_lines, writer};
+  int error = index_catch_up(path, INDEX_TO_WRITE, follower, &writer->index);
+  if (writer->checked) fclose(writer->checked);
   return error;
 }
+
+static void writer_close(Writer *writer) { index_close(&writer->index); }
 
 static int go_to_end(Writer *writer) {
   // Every append syncs the file's name, since whatever put it there may not have.
-  if (fsync(writer->folder) != 0) return errno;
+  if (fsync(writer->index.folder) != 0) return errno;
   // Drop whatever an append that crashed has left.
-  if (ftruncate(fileno(writer->stream), writer->end.offset) != 0) return errno;
-  return fseeko(writer->stream, writer->end.offset, SEEK_SET) == 0 ? 0 : errno;
+  if (ftruncate(fileno(writer->index.stream), writer->end.offset) != 0) return errno;
+  return fseeko(writer->index.stream, writer->end.offset, SEEK_SET) == 0 ? 0 : errno;
 }
 
 static int append_and_close(Writer *writer, const char *kind, const char *const *texts,
                             size_t count) {
   int error = go_to_end(writer);
-  if (!error) error = index_file_write(writer->stream, &writer->end, kind, texts, count);
-  if (!error) error = index_file_commit(writer->stream, writer->end);
+  if (!error) error = index_file_write(writer->index.stream, &writer->end, kind, texts, count);
+  if (!error) error = index_file_commit(writer->index.stream, writer->end);
   writer_close(writer);
   return error;
 }
@@ -155,23 +96,6 @@ int index_file_mark(const char *path, uint64_t *number) {
   char digits[INDEX_MARK_SIZE];
   const char *text = index_file_format_mark(*number, digits);
   return append_and_close(&writer, MARK_LINE, &text, 1);
-}
-
-int index_file_open_locked(const char *path, int *lock, FILE **stream, IndexPosition *end) {
-  int error = lock_folder(path, LOCK_SH, lock);
-  if (!error && (error = open_file(*lock, O_RDONLY, stream, end))) close(*lock);
-  return error;
-}
-
-int index_file_open(const char *path, FILE **stream, IndexPosition *end) {
-  int lock;
-  int error = index_file_open_locked(path, &lock, stream, end);
-  if (error) return error;
-
-  // The body never changes, so a long read needn't hold up an append.
-  if ((error = unlock(lock, *stream))) fclose(*stream);
-  close(lock);
-  return error;
 }
 
 struct IndexDraft {
@@ -219,7 +143,7 @@ static int open_first_draft(IndexDraft *draft) {
 int index_draft_begin(const char *path, IndexDraft **draft) {
   IndexDraft begun = {.name = INDEX_DRAFT_NAME, .end = index_file_start()};
   if (!(*draft = malloc(sizeof **draft))) return ENOMEM;
-  int error = lock_folder(path, LOCK_EX, &begun.folder);
+  int error = index_lock_folder(path, INDEX_TO_WRITE, &begun.folder);
   if (!error && (error = open_first_draft(&begun))) close(begun.folder);
   if (error) free(*draft);
   else **draft = begun;
@@ -293,11 +217,11 @@ int index_draft_begin_replacement(const char *path, uint64_t since, IndexDraft *
   }
 
   // The draft takes over the folder and the old file, and lets go of their locks.
-  *draft = (IndexDraft){.folder = old.folder, .end = index_file_start(), .path = strdup(path),
-                        .replaced = old.stream, .since = since};
+  *draft = (IndexDraft){.folder = old.index.folder, .end = index_file_start(), .path = strdup(path),
+                        .replaced = old.index.stream, .since = since};
   error = draft->path ? check_mark(old.newest, since) : ENOMEM;
   if (!error) error = open_replacement(draft);
-  if (!error) error = unlock(draft->folder, draft->replaced);
+  if (!error) error = index_unlock(&old.index);
   if (error) index_draft_close(draft);
   else *result = draft;
   return error;
@@ -346,12 +270,12 @@ static int publish_replacement(IndexDraft *draft) {
   if (error) return error;
 
   error = check_mark(old.newest, draft->since);
-  if (!error && !is_same_file(old.stream, draft->replaced)) error = INDEX_SWAPPED;
+  if (!error && !index_is_same_file(old.index.stream, draft->replaced)) error = INDEX_SWAPPED;
   if (!error) error = write_used_mark(draft);
-  if (!error) error = index_file_read(old.stream, &old.newest.line, old.end, copy_change, draft);
-  if (!error) error = check_permissions(draft->stream, old.stream);
-  if (!error) error = put_in_place(draft, old.folder);
-  if (!error) remove_dead_replacements(old.folder);
+  if (!error) error = index_file_read(old.index.stream, &old.newest.line, old.end, copy_change, draft);
+  if (!error) error = check_permissions(draft->stream, old.index.stream);
+  if (!error) error = put_in_place(draft, old.index.folder);
+  if (!error) remove_dead_replacements(old.index.folder);
   writer_close(&old);
   return error;
 }

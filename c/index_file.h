@@ -1,5 +1,4 @@
-// Locks the index's file, appends to it, and makes a new one.
-// Whoever reads the header or writes takes an flock on the folder, and then one on the file.
+// Appends to the index's file, and makes a new one.
 #pragma once
 #include "index_format.h"
 
@@ -40,14 +39,3 @@ int index_file_remove(const char *folder, const char *const *digests, size_t cou
 
 // Appends the index's next mark in the same way, and gives its number. The first is 1.
 int index_file_mark(const char *folder, uint64_t *number);
-
-// Opens the file to read, and finds where its body ends now. The caller closes *stream.
-int index_file_open(const char *folder, FILE **stream, IndexPosition *end);
-
-// The same, but appends wait until the caller has closed both *stream and the descriptor *lock.
-int index_file_open_locked(const char *folder, int *lock, FILE **stream, IndexPosition *end);
-
-// Whether what's left from `position` to `end` may be read while others wait. If not, the caller
-// lets go of its locks, reads it, and asks again with the next `round`, counting from 0. After a
-// few rounds the answer is yes, or writers could always stay ahead.
-bool index_file_may_finish(IndexPosition position, IndexPosition end, unsigned round);

@@ -1,6 +1,7 @@
 // The C side of index.stet.
 // files: c
-// cc: -pthread -Ic c/digest_index.c c/digest_set.c c/index_error.c c/index_file.c c/index_format.c
+// cc: -pthread -Ic c/digest_index.c c/digest_set.c c/index_error.c c/index_file.c
+// cc: c/index_format.c c/index_locks.c
 #include "stet.h"
 
 #include <errno.h>
