@@ -1,7 +1,7 @@
 // The C side of index.stet.
 // files: c
-// cc: -pthread -Ic c/digest_index.c c/digest_set.c c/index_error.c c/index_file.c
-// cc: c/index_format.c c/index_locks.c
+// cc: -pthread -Ic c/digest_index.c c/digest_set.c c/index_draft.c c/index_error.c
+// cc: c/index_format.c c/index_locks.c c/index_writer.c
 #include "stet.h"
 
 #include <errno.h>
@@ -11,7 +11,8 @@
 #include <stdlib.h>
 
 #include "digest_index.h"
-#include "index_file.h"
+#include "index_draft.h"
+#include "index_writer.h"
 
 // A Digest has no zero byte or newline, so it's safe as a C string and as a line of the file.
 static const char *const *c_strings(TextList digests) {

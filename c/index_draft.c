@@ -1,5 +1,5 @@
 #define _DEFAULT_SOURCE
-#include "index_file.h"
+#include "index_draft.h"
 
 #include <dirent.h>
 #include <errno.h>
@@ -12,91 +12,7 @@
 #include <sys/stat.h>
 #include <unistd.h>
 
-#include "index_locks.h"
-
-// The index's file, checked up to its end, and kept from everyone else until it's closed.
-typedef struct {
-  LockedIndex index;
-  IndexPosition end;
-  IndexMark newest;
-  FILE *checked;  // While it's being opened, the file that `end` and `newest` describe, or NULL.
-} Writer;
-
-static int check_lines(void *context, FILE *stream, IndexPosition end) {
-  Writer *writer = context;
-  return index_file_check(stream, &writer->end, end, &writer->newest);
-}
-
-static int check_ahead(void *context, FILE *stream, IndexPosition end) {
-  Writer *writer = context;
-  writer->checked = stream;  // It stays open, so that no other file can be taken for it.
-  return check_lines(writer, stream, end);
-}
-
-// The check starts again if another file has taken the index's name.
-static IndexPosition resume_check(void *context, FILE *stream) {
-  Writer *writer = context;
-  if (!index_is_same_file(stream, writer->checked)) {
-    writer->end = index_file_start();
-    writer->newest = (IndexMark){0};
-  }
-
-  fclose(writer->checked);
-  writer->checked = NULL;
-  return writer->end;
-}
-
-static int writer_open(const char *path, Writer *writer) {
-  *writer = (Writer){.end = index_file_start()};
-  IndexFollower follower = {check_ahead, resume_check, check_lines, writer};
-  int error = index_catch_up(path, INDEX_TO_WRITE, follower, &writer->index);
-  if (writer->checked) fclose(writer->checked);
-  return error;
-}
-
-static void writer_close(Writer *writer) { index_close(&writer->index); }
-
-static int go_to_end(Writer *writer) {
-  // Every append syncs the file's name, since whatever put it there may not have.
-  if (fsync(writer->index.folder) != 0) return errno;
-  // Drop whatever an append that crashed has left.
-  if (ftruncate(fileno(writer->index.stream), writer->end.offset) != 0) return errno;
-  return fseeko(writer->index.stream, writer->end.offset, SEEK_SET) == 0 ? 0 : errno;
-}
-
-static int append_and_close(Writer *writer, const char *kind, const char *const *texts,
-                            size_t count) {
-  int error = go_to_end(writer);
-  if (!error) error = index_file_write(writer->index.stream, &writer->end, kind, texts, count);
-  if (!error) error = index_file_commit(writer->index.stream, writer->end);
-  writer_close(writer);
-  return error;
-}
-
-static int append(const char *path, const char *kind, const char *const *digests, size_t count) {
-  Writer writer;
-  int error = writer_open(path, &writer);
-  return error ? error : append_and_close(&writer, kind, digests, count);
-}
-
-int index_file_append(const char *path, const char *const *digests, size_t count) {
-  return append(path, ADDITION_LINE, digests, count);
-}
-
-int index_file_remove(const char *path, const char *const *digests, size_t count) {
-  return append(path, REMOVAL_LINE, digests, count);
-}
-
-int index_file_mark(const char *path, uint64_t *number) {
-  Writer writer;
-  int error = writer_open(path, &writer);
-  if (error) return error;
-
-  *number = writer.newest.number + 1;
-  char digits[INDEX_MARK_SIZE];
-  const char *text = index_file_format_mark(*number, digits);
-  return append_and_close(&writer, MARK_LINE, &text, 1);
-}
+#include "index_writer.h"
 
 struct IndexDraft {
   int folder;  // Locked for as long as the draft lasts, unless it's a replacement.
@@ -207,12 +123,12 @@ static int open_replacement(IndexDraft *draft) {
 }
 
 int index_draft_begin_replacement(const char *path, uint64_t since, IndexDraft **result) {
-  Writer old;
-  int error = writer_open(path, &old);
+  IndexWriter old;
+  int error = index_writer_open(path, &old);
   if (error) return error;
   IndexDraft *draft = calloc(1, sizeof *draft);
   if (!draft) {
-    writer_close(&old);
+    index_writer_close(&old);
     return ENOMEM;
   }
 
@@ -265,8 +181,8 @@ static int check_permissions(FILE *draft, FILE *replaced) {
 static int publish_replacement(IndexDraft *draft) {
   // The list may be long, so it's synced before anyone has to wait.
   if (fflush(draft->stream) != 0 || fsync(fileno(draft->stream)) != 0) return errno;
-  Writer old;
-  int error = writer_open(draft->path, &old);
+  IndexWriter old;
+  int error = index_writer_open(draft->path, &old);
   if (error) return error;
 
   error = check_mark(old.newest, draft->since);
@@ -276,7 +192,7 @@ static int publish_replacement(IndexDraft *draft) {
   if (!error) error = check_permissions(draft->stream, old.index.stream);
   if (!error) error = put_in_place(draft, old.index.folder);
   if (!error) remove_dead_replacements(old.index.folder);
-  writer_close(&old);
+  index_writer_close(&old);
   return error;
 }
 

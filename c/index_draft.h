@@ -1,4 +1,4 @@
-// Appends to the index's file, and makes a new one.
+// Writes a whole new file, as a folder's first index or to replace the one that it has.
 #pragma once
 #include "index_format.h"
 
@@ -28,14 +28,3 @@ int index_draft_publish(IndexDraft *draft);
 
 // Frees the draft, and removes its file unless it was published.
 void index_draft_close(IndexDraft *draft);
-
-// Adds the digests durably. It never creates the file, since a new one would lack whatever a lost
-// one had. It checks the whole body first, since no rebuild could read what's added to a damaged
-// one. Several processes may append at once, and a repeat is written again.
-int index_file_append(const char *folder, const char *const *digests, size_t count);
-
-// Takes the digests out, in the same way. It writes a line even for one that isn't stored.
-int index_file_remove(const char *folder, const char *const *digests, size_t count);
-
-// Appends the index's next mark in the same way, and gives its number. The first is 1.
-int index_file_mark(const char *folder, uint64_t *number);
