@@ -1,7 +1,7 @@
 // The C side of index.stet.
 // files: c
-// cc: -pthread -Ic c/digest_index.c c/digest_set.c c/index_draft.c c/index_error.c
-// cc: c/index_format.c c/index_locks.c c/index_writer.c
+// cc: -pthread -Ic c/digest_index.c c/digest_set.c c/draft_file.c c/index_draft.c c/index_error.c
+// cc: c/index_format.c c/index_locks.c c/index_writer.c c/replacement.c
 #include "stet.h"
 
 #include <errno.h>

@@ -1,8 +1,10 @@
-// Gives a replacement its index's permissions, or builds might be unable to add to it.
+// Gives a replacement its index's permissions, or builds might be unable to add to it. The C code
+// can't change a file's permissions from its sandbox, so that takes three steps:
 //
-// The C code can't change a file's permissions from its sandbox, so this module does that. The C
-// code only makes sure that the draft never counts without them: it creates the file with the
-// index's mode, and as it publishes it, with the index locked, it refuses if they've changed again.
+// 1. c/replacement.c creates the draft with the index's mode.
+// 2. `keep`, below, copies the index's mode, group and access list to it, and the owner if it may.
+// 3. c/replacement.c refuses to publish it if the mode, or a group that matters, has changed since.
+//    It looks at the last moment, with the index locked.
 import cli
 import file_details
 import io
