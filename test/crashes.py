@@ -10,7 +10,8 @@ from contextlib import contextmanager, suppress
 from pathlib import Path
 
 from harness import PROGRAM, Differ, add, create, index_process, is_waiting_for_lock, lines
-from harness import manifest, mark, remove, replace, report, summary, unknown_report, unknown_summary, wait_for
+from harness import manifest, mark, remove, replace, report, run_tests, summary, unknown_report
+from harness import unknown_summary, wait_for
 
 # The last digest in the file is the one that an unfinished rebuild would call missing.
 COUNT = 1_000_000
@@ -325,18 +326,4 @@ def test_a_crash_while_appending_adds_all_or_nothing():
 
 
 create("store", range(FIRST, LAST + 1))
-test_crashes_between_stacks()
-test_crashes_during_rebuilds()
-test_a_layer_that_is_stored_during_a_rebuild_is_not_missing()
-test_a_layer_that_is_taken_out_during_a_rebuild_is_not_shared()
-test_an_index_that_keeps_crashing_costs_one_stack()
-test_the_summary_waits_for_a_rebuild_and_sees_what_is_stored_meanwhile()
-test_the_summary_outlasts_two_crashes_and_is_unknown_after_three()
-test_crashes_during_the_first_build_do_not_end_the_run()
-test_a_kill_as_the_program_loads_takes_nothing_from_the_queue()
-test_a_kill_while_the_index_restarts_costs_nothing()
-test_a_crash_while_the_folder_is_away_costs_only_those_stacks()
-test_add_reports_a_crash()
-test_a_differ_and_an_add_wait_for_the_whole_of_a_reload()
-test_a_reload_that_is_cut_off_leaves_no_index()
-test_a_crash_while_appending_adds_all_or_nothing()
+run_tests(globals())

@@ -14,7 +14,7 @@ from contextlib import contextmanager
 from functools import cache
 from pathlib import Path
 
-from harness import add, digest
+from harness import add, digest, run_tests
 
 SECTOR = 512
 INDEX_ABSENT, INDEX_DAMAGED, INDEX_WRONG_MARK, INDEX_USED_MARK = -1, -2, -5, -6
@@ -701,20 +701,4 @@ def test_a_rebuild_that_runs_out_of_memory_or_cannot_read_gives_no_answers():
             assert run.result == (errno.ENOMEM if is_memory else errno.EIO), (run.calls, run.result)
 
 
-test_an_add_is_all_or_nothing_and_lasts_once_it_has_succeeded()
-test_a_removal_is_all_or_nothing_and_lasts_once_it_has_succeeded()
-test_a_mark_changes_no_layer_and_its_number_is_never_given_again()
-test_a_new_index_is_whole_or_absent_and_lasts_once_it_was_created()
-test_a_replacement_is_all_or_nothing_and_uses_its_mark_only_if_it_takes_effect()
-test_no_draft_that_was_cut_off_gets_in_the_way()
-test_add_notices_what_changes_while_it_checks_the_file()
-test_an_answer_has_all_that_was_stored_before_it_was_given()
-test_nothing_that_comes_during_a_change_is_lost()
-test_a_replacement_never_undoes_a_change_of_permissions()
-test_commands_through_linked_folders_act_as_if_they_took_turns()
-test_an_answer_has_all_that_was_stored_through_a_linked_folder()
-test_an_add_keeps_nobody_waiting_while_it_checks_a_replacement()
-test_whatever_changes_nobody_waits_for_a_long_read_and_nothing_is_loaded_twice()
-test_a_stream_of_long_changes_keeps_no_command_from_ending()
-test_damage_in_a_long_change_is_still_refused()
-test_a_rebuild_that_runs_out_of_memory_or_cannot_read_gives_no_answers()
+run_tests(globals())

@@ -7,7 +7,7 @@ import subprocess
 import sys
 from pathlib import Path
 
-from harness import PROGRAM, create, digest, lines, mark, wait_for
+from harness import PROGRAM, create, digest, lines, mark, run_tests, wait_for
 
 OWN, OTHER = os.getegid(), 54321
 
@@ -117,8 +117,4 @@ if os.geteuid() != 0 or subprocess.run(["env", *AS_MEMBER, "true"]).returncode !
     Path(os.environ["SKIP_FILE"]).write_text("it takes root, and setpriv, to set these groups up")
     sys.exit()
 
-test_the_builds_keep_their_group()
-test_the_group_is_kept_or_makes_no_difference_or_replace_is_refused()
-test_rights_that_are_given_while_the_list_is_read_count_too()
-test_root_can_replace_another_users_index_in_a_sticky_folder()
-test_a_group_in_an_access_list_keeps_its_rights()
+run_tests(globals())

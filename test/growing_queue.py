@@ -7,7 +7,8 @@ import random
 import subprocess
 from pathlib import Path
 
-from harness import PROGRAM, create, index_process, is_waiting_for_lock, manifest, report, wait_for
+from harness import PROGRAM, create, index_process, is_waiting_for_lock, manifest, report, run_tests
+from harness import wait_for
 
 QUEUE = Path("queue")
 
@@ -159,9 +160,4 @@ def test_a_terminal_is_not_asked_again_after_its_end():
 
 
 create("store", [1])
-test_a_manifest_that_is_appended_after_the_first_report_gets_one()
-test_a_queue_that_stays_ahead_of_the_differ_is_handled_as_if_it_had_been_whole()
-test_a_manifest_that_follows_a_reported_one_on_its_line_is_not_lost()
-test_a_queue_that_shrinks_ends_the_run()
-test_a_queue_that_shrinks_during_the_first_build_ends_the_run()
-test_a_terminal_is_not_asked_again_after_its_end()
+run_tests(globals())

@@ -9,6 +9,14 @@ from pathlib import Path
 PROGRAM = os.environ["PROGRAM"]
 
 
+def run_tests(script):
+    """Runs each test_ function among a script's globals, in the order that they're written."""
+    tests = [test for name, test in script.items() if name.startswith("test_")]
+    assert tests, "the script has no tests"
+    for test in tests:
+        test()
+
+
 def digest(number):
     return f"sha256:{number:064x}"
 

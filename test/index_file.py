@@ -6,7 +6,8 @@ import subprocess
 from concurrent.futures import ThreadPoolExecutor
 from pathlib import Path
 
-from harness import Differ, add, create, mark, refusal, remove, replace, report, unknown_report
+from harness import Differ, add, create, mark, refusal, remove, replace, report, run_tests
+from harness import unknown_report
 
 
 def test_layers_added_by_several_writers_at_once_are_seen():
@@ -169,12 +170,4 @@ def test_add_does_not_hide_that_the_index_was_lost():
         differ.finish(1)
 
 
-test_add_does_not_hide_that_the_index_was_lost()
-test_layers_added_by_several_writers_at_once_are_seen()
-test_marks_that_are_made_at_once_all_differ()
-test_a_replaced_file_is_read_afresh()
-test_a_folder_that_is_renamed_into_place_is_read_afresh()
-test_a_moved_link_never_gives_the_old_folders_answers()
-test_add_refuses_a_file_with_any_damage()
-test_damage_to_a_removal_or_a_mark_is_refused_too()
-test_no_damage_makes_a_stored_layer_missing()
+run_tests(globals())

@@ -3,7 +3,7 @@
 import subprocess
 from concurrent.futures import ThreadPoolExecutor
 
-from harness import Differ, add, create, mark, remove, replace, report
+from harness import Differ, add, create, mark, remove, replace, report, run_tests
 
 
 def link(folder, copy):
@@ -47,5 +47,4 @@ def test_a_copy_follows_the_index_until_either_is_replaced():
         expect_report(other, [1, 2, 5], [3, 4])
 
 
-test_changes_through_both_folders_at_once_all_last()
-test_a_copy_follows_the_index_until_either_is_replaced()
+run_tests(globals())

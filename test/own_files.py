@@ -7,7 +7,7 @@ import subprocess
 import tempfile
 from pathlib import Path
 
-from harness import PROGRAM, create, lines, manifest, report, wait_for
+from harness import PROGRAM, create, lines, manifest, report, run_tests, wait_for
 
 LISTED = [1, 2]
 
@@ -82,5 +82,4 @@ def test_create_never_takes_its_own_file_for_the_list():
 LEFT_BEHIND = files_of_a_killed_create()
 create("finished", [])
 OWN_NAMES = {file.name for file in [*LEFT_BEHIND, *Path("finished").iterdir()]}
-test_a_list_is_never_harmed_and_is_either_stored_whole_or_refused()
-test_create_never_takes_its_own_file_for_the_list()
+run_tests(globals())

@@ -7,7 +7,7 @@ import subprocess
 from contextlib import suppress
 from pathlib import Path
 
-from harness import PROGRAM, create, manifest, report
+from harness import PROGRAM, create, manifest, report, run_tests
 
 QUEUE = Path("queue")
 
@@ -96,7 +96,4 @@ def test_a_queue_that_is_not_a_regular_file_may_be_an_output_too():
 
 create("store", [1])
 QUEUE.touch()
-test_the_differ_does_not_refuse_its_own_messages()
-test_a_run_is_refused_exactly_when_an_output_is_the_queue()
-test_an_output_that_empties_or_overwrites_the_queue_is_refused_too()
-test_a_queue_that_is_not_a_regular_file_may_be_an_output_too()
+run_tests(globals())

@@ -9,7 +9,7 @@ from concurrent.futures import ThreadPoolExecutor
 from pathlib import Path
 
 from harness import PROGRAM, Differ, add, create, index_process, lines, manifest, mark, remove
-from harness import replace, report, wait_for
+from harness import replace, report, run_tests, wait_for
 
 FILLER = range(100, 10_000)
 
@@ -174,11 +174,4 @@ def test_builds_lose_nothing_while_replacements_go_on():
     assert os.path.getsize("busy/digests") == os.path.getsize("fresh/digests") + len(f"#used {since + 1}\n")
 
 
-test_nothing_waits_while_the_list_is_read()
-test_a_mark_that_is_lost_meanwhile_is_refused()
-test_an_index_that_is_lost_meanwhile_is_not_started_again()
-test_a_folder_that_was_moved_away_is_not_replaced()
-test_a_killed_replace_keeps_its_mark_and_the_next_clears_up()
-test_only_drafts_are_cleared_up()
-test_the_file_keeps_its_permissions()
-test_builds_lose_nothing_while_replacements_go_on()
+run_tests(globals())

@@ -5,7 +5,7 @@ import re
 import subprocess
 from pathlib import Path
 
-from harness import PROGRAM, digest, lines, refusal, replace
+from harness import PROGRAM, digest, lines, refusal, replace, run_tests
 
 ODD = digest(1).replace("sha256", "sha2-256+b.x_1")
 
@@ -96,6 +96,4 @@ def test_a_saved_index_with_an_altered_digest_is_refused():
     assert "damaged" in refusal("add", "altered", [4])
 
 
-test_a_saved_index_answers_a_queue_of_odd_manifests()
-test_a_saved_mark_outlasts_refusals_and_keeps_the_changes_since()
-test_a_saved_index_with_an_altered_digest_is_refused()
+run_tests(globals())

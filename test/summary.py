@@ -5,7 +5,7 @@ import subprocess
 from pathlib import Path
 
 from harness import PROGRAM, Differ, add, create, digest, manifest, mark, remove, replace, report
-from harness import summary, unknown_report, unknown_summary
+from harness import run_tests, summary, unknown_report, unknown_summary
 
 
 def start(folder, stored):
@@ -107,11 +107,4 @@ def test_a_queue_that_shrinks_gets_no_summary():
 
 
 create("store", [1])
-test_the_summary_goes_by_the_store_as_it_is_when_the_queue_ends()
-test_a_layer_keeps_the_size_that_it_had_while_it_was_shared()
-test_the_layers_of_an_unknown_stack_are_asked_about_again()
-test_a_summary_that_the_index_cannot_answer_for_is_unknown()
-test_a_summary_of_no_layers_needs_no_index()
-test_a_summary_that_cannot_be_written_fails_the_run()
-test_a_queue_that_grows_is_summed_up_whole()
-test_a_queue_that_shrinks_gets_no_summary()
+run_tests(globals())

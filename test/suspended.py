@@ -10,7 +10,7 @@ from concurrent.futures import ThreadPoolExecutor
 from contextlib import contextmanager
 
 from harness import PROGRAM, Differ, create, index_process, is_waiting_for_lock, lines, manifest
-from harness import report, summary, wait_for
+from harness import report, run_tests, summary, wait_for
 
 
 def start_job(folder, options=()):
@@ -100,5 +100,4 @@ def test_no_suspension_during_any_lookup_holds_up_or_hides_any_change():
         differ.finish(0, summary(1 if moment in ["start", "summary"] else 2, [2]))
 
 
-test_adds_go_through_while_a_busy_differ_is_suspended()
-test_no_suspension_during_any_lookup_holds_up_or_hides_any_change()
+run_tests(globals())
