@@ -9,9 +9,9 @@ import time
 from contextlib import contextmanager, suppress
 from pathlib import Path
 
-from harness import PROGRAM, Differ, add, create, index_process, is_waiting_for_lock, lines
-from harness import manifest, mark, remove, replace, report, run_tests, summary, unknown_report
-from harness import unknown_summary, wait_for
+from harness import PROGRAM, Differ, add, create, index_process, is_waiting_for_lock, leave_midway
+from harness import lines, manifest, mark, remove, replace, report, run_tests, summary
+from harness import unknown_report, unknown_summary, wait_for
 
 # The last digest in the file is the one that an unfinished rebuild would call missing.
 COUNT = 1_000_000
@@ -265,12 +265,7 @@ def begin_reload(folder):
     differ.send(STACK)
     differ.expect(RIGHT_REPORT)
     os.remove(f"{folder}/digests")
-
-    creator = subprocess.Popen([PROGRAM, "create", "--into", folder], stdin=subprocess.PIPE, text=True)
-    creator.stdin.write(lines(range(FIRST, 10_000)))
-    creator.stdin.flush()
-    wait_for(lambda: any(file.stat().st_size > 100_000 for file in Path(folder).iterdir()))
-    return differ, creator
+    return differ, leave_midway("create", folder, range(FIRST, 10_000))
 
 
 def test_a_differ_and_an_add_wait_for_the_whole_of_a_reload():

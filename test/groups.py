@@ -7,7 +7,8 @@ import subprocess
 import sys
 from pathlib import Path
 
-from harness import PROGRAM, create, digest, lines, mark, run_tests, wait_for
+from harness import SILENT_SUCCESS, create, digest, expect_refusal, finish_command, leave_midway
+from harness import mark, run_command, run_tests
 
 OWN, OTHER = os.getegid(), 54321
 
@@ -25,8 +26,15 @@ def new_index(folder, mode, group, new_files_group):
 
 
 def run_replace(user, folder):
-    command = [*user, PROGRAM, "replace", "--into", folder, "--since", "1"]
-    return subprocess.run(command, input=lines([2]), text=True, capture_output=True)
+    return run_command("replace", folder, [2], ["--since", "1"], user)
+
+
+def expect_index_kept(folder, contents, result):
+    """The command has to have been refused in one line, on account of the group."""
+    expect_refusal(result, "group")
+    _, _, said = result
+    assert said.count("\n") == 1, (folder, said)
+    assert [file.read_bytes() for file in Path(folder).iterdir()] == [contents], folder
 
 
 def permissions(folder):
@@ -39,13 +47,8 @@ def test_the_builds_keep_their_group():
         new_index(folder, 0o660, group, new_files_group)
         if user is AS_MEMBER:
             os.chown(f"{folder}/digests", OTHER, -1)  # It's another member's.
-        assert run_replace(user, folder).returncode == 0, folder
+        assert run_replace(user, folder) == SILENT_SUCCESS, folder
         assert permissions(folder) == (0o660, group), (folder, permissions(folder))
-
-
-def expect_refusal(folder, exit_code, printed, said, contents):
-    assert (exit_code, printed, said.count("\n")) == (2, "", 1) and "group" in said, (folder, exit_code, said)
-    assert [file.read_bytes() for file in Path(folder).iterdir()] == [contents], folder
 
 
 def test_the_group_is_kept_or_makes_no_difference_or_replace_is_refused():
@@ -57,41 +60,30 @@ def test_the_group_is_kept_or_makes_no_difference_or_replace_is_refused():
         new_index(folder, mode, group, new_files_group)
         contents = Path(folder, "digests").read_bytes()
 
-        done = run_replace(user, folder)
+        result = run_replace(user, folder)
         can_give = user is AS_ROOT or group in [OWN, new_files_group]
         if not can_give and group_rights != others_rights:
-            expect_refusal(folder, done.returncode, done.stdout, done.stderr, contents)
-            done, can_give = run_replace(AS_ROOT, folder), True  # The mark is still good.
+            expect_index_kept(folder, contents, result)
+            result, can_give = run_replace(AS_ROOT, folder), True  # The mark is still good.
 
-        assert (done.returncode, done.stdout, done.stderr) == (0, "", ""), (folder, done)
+        assert result == SILENT_SUCCESS, (folder, result)
         assert permissions(folder) == (mode, group if can_give else new_files_group), folder
         assert digest(2) in Path(folder, "digests").read_text(), folder
-
-
-def begin_replace(user, folder):
-    """Returns a `replace` that has written some of its list, and is waiting for more."""
-    command = [*user, PROGRAM, "replace", "--into", folder, "--since", "1"]
-    pipes = {name: subprocess.PIPE for name in ["stdin", "stdout", "stderr"]}
-    replacer = subprocess.Popen(command, text=True, **pipes)
-    replacer.stdin.write(lines(range(10_000)))
-    replacer.stdin.flush()
-    wait_for(lambda: any(file.stat().st_size > 100_000 for file in Path(folder).iterdir()))
-    return replacer
 
 
 def test_rights_that_are_given_while_the_list_is_read_count_too():
     for folder, user in [("late-root", AS_ROOT), ("late-member", AS_MEMBER)]:
         new_index(folder, 0o600, OWN, OWN)
         contents = Path(folder, "digests").read_bytes()
-        replacer = begin_replace(user, folder)
+        replacer = leave_midway("replace", folder, range(10_000), ["--since", "1"], user)
         os.chown(f"{folder}/digests", -1, OTHER)
         os.chmod(f"{folder}/digests", 0o660)
 
-        printed, said = replacer.communicate()
+        result = finish_command(replacer)
         if user is AS_ROOT:
-            assert (replacer.returncode, printed, said) == (0, "", ""), said
+            assert result == SILENT_SUCCESS, result
         else:
-            expect_refusal(folder, replacer.returncode, printed, said, contents)
+            expect_index_kept(folder, contents, result)
         assert permissions(folder) == (0o660, OTHER), folder
 
 
@@ -99,7 +91,7 @@ def test_root_can_replace_another_users_index_in_a_sticky_folder():
     new_index("sticky", 0o666, OTHER, OWN)
     os.chown("sticky/digests", OTHER, -1)
     os.chmod("sticky", 0o1777)
-    assert run_replace(AS_ROOT, "sticky").returncode == 0
+    assert run_replace(AS_ROOT, "sticky") == SILENT_SUCCESS
     assert permissions("sticky") == (0o666, OTHER)
 
 
@@ -109,7 +101,7 @@ def test_a_group_in_an_access_list_keeps_its_rights():
     access = struct.pack("<I" + "HHI" * 5, 2, *owner, *group, *builds, *mask, *others)
     new_index("listed", 0o640, OWN, OWN)
     os.setxattr("listed/digests", "system.posix_acl_access", access)
-    assert run_replace(AS_MEMBER, "listed").returncode == 0
+    assert run_replace(AS_MEMBER, "listed") == SILENT_SUCCESS
     assert os.getxattr("listed/digests", "system.posix_acl_access") == access
 
 

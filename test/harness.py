@@ -2,11 +2,13 @@
 import json
 import os
 import subprocess
+import tempfile
 import time
 from contextlib import suppress
 from pathlib import Path
 
 PROGRAM = os.environ["PROGRAM"]
+SILENT_SUCCESS = (0, "", "")
 
 
 def run_tests(script):
@@ -15,6 +17,10 @@ def run_tests(script):
     assert tests, "the script has no tests"
     for test in tests:
         test()
+
+
+def new_folder():
+    return Path(tempfile.mkdtemp(dir=".")).resolve()
 
 
 def digest(number):
@@ -47,12 +53,35 @@ def replace(folder, since, numbers):
     subprocess.run(arguments, input=lines(numbers), text=True, check=True)
 
 
-def refusal(command, folder, numbers, options=()):
-    """Runs a command that has to fail, and returns what it said."""
-    arguments = [PROGRAM, command, "--into", folder, *options]
-    done = subprocess.run(arguments, input=lines(numbers), text=True, capture_output=True)
-    assert (done.returncode, done.stdout) == (2, ""), done
-    return done.stderr
+def start_command(command, folder, options=(), user=()):
+    """Starts a command that changes an index. `user` is a program to run it through."""
+    pipes = {name: subprocess.PIPE for name in ["stdin", "stdout", "stderr"]}
+    return subprocess.Popen([*user, PROGRAM, command, "--into", folder, *options], text=True, **pipes)
+
+
+def leave_midway(command, folder, numbers, options=(), user=()):
+    """Returns a `create` or a `replace` that has written some of a long list, and is waiting for more."""
+    earlier = set(Path(folder).glob("*"))
+    process = start_command(command, folder, options, user)
+    process.stdin.write(lines(numbers))
+    process.stdin.flush()
+    wait_for(lambda: any(file.stat().st_size > 100_000 for file in set(Path(folder).glob("*")) - earlier))
+    return process
+
+
+def finish_command(process, numbers=()):
+    """Gives a command the rest of its list. Returns its exit code, its output and its messages."""
+    printed, said = process.communicate(lines(numbers))
+    return process.returncode, printed, said
+
+
+def run_command(command, folder, numbers, options=(), user=()):
+    return finish_command(start_command(command, folder, options, user), numbers)
+
+
+def expect_refusal(result, words):
+    exit_code, printed, said = result
+    assert (exit_code, printed) == (2, "") and words in said, result
 
 
 def manifest(numbers):
@@ -83,6 +112,12 @@ def summary(stacks, missing):
 def unknown_summary(stacks, numbers):
     layers = "".join(f"  unknown {digest(number)} {number}\n" for number in numbers)
     return f"summary\n  stacks: {stacks}\n  refused: 0\n{layers}  bytes to copy: unknown\n"
+
+
+def expect_stored(folder, stored, among):
+    """Asks a new differ about the layers `among`, of which just `stored` have to be shared."""
+    got = subprocess.check_output([PROGRAM, "diff", "--index", folder], input=manifest(among), text=True)
+    assert got == report(stored, [layer for layer in among if layer not in stored]), (folder, got)
 
 
 def wait_for(find):

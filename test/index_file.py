@@ -6,8 +6,8 @@ import subprocess
 from concurrent.futures import ThreadPoolExecutor
 from pathlib import Path
 
-from harness import Differ, add, create, mark, refusal, remove, replace, report, run_tests
-from harness import unknown_report
+from harness import Differ, add, create, expect_refusal, mark, remove, replace, report, run_command
+from harness import run_tests, unknown_report
 
 
 def test_layers_added_by_several_writers_at_once_are_seen():
@@ -92,7 +92,7 @@ def test_add_refuses_a_file_with_any_damage():
     file = Path("worn/digests")
     for contents in damaged_copies(file.read_bytes()):
         file.write_bytes(contents)
-        assert "damaged" in refusal("add", "worn", [4])
+        expect_refusal(run_command("add", "worn", [4]), "damaged")
         assert file.read_bytes() == contents
 
 
@@ -114,7 +114,7 @@ def test_damage_to_a_removal_or_a_mark_is_refused_too():
         contents = sound.replace(old, new, 1)
         file.write_bytes(contents)
         for command, *options in [["add"], ["remove"], ["mark"], ["replace", "--since", "2"]]:
-            assert "damaged" in refusal(command, "scuffed", [4], options)
+            expect_refusal(run_command(command, "scuffed", [4], options), "damaged")
             assert [left.read_bytes() for left in file.parent.iterdir()] == [contents]
         assert "damaged" in Differ("scuffed", stderr=subprocess.PIPE).finish(2)
 
@@ -160,7 +160,7 @@ def test_add_does_not_hide_that_the_index_was_lost():
         differ.expect(report([1], []))
 
         lose()
-        assert "the folder has no index" in refusal("add", folder, [2])
+        expect_refusal(run_command("add", folder, [2]), "the folder has no index")
         differ.send([1])
         differ.expect(unknown_report([1]))
 

@@ -3,18 +3,11 @@
 import subprocess
 from concurrent.futures import ThreadPoolExecutor
 
-from harness import Differ, add, create, mark, remove, replace, report, run_tests
+from harness import add, create, expect_stored, mark, remove, replace, run_tests
 
 
 def link(folder, copy):
     subprocess.run(["cp", "-al", folder, copy], check=True)
-
-
-def expect_report(folder, shared, missing):
-    differ = Differ(folder)
-    differ.send([*shared, *missing])
-    differ.expect(report(shared, missing))
-    differ.finish(0)
 
 
 def test_changes_through_both_folders_at_once_all_last():
@@ -31,7 +24,7 @@ def test_changes_through_both_folders_at_once_all_last():
     with ThreadPoolExecutor(8) as builds:
         assert sorted(builds.map(run_build, range(100))) == list(range(1, 101))
     for folder in "st":
-        expect_report(folder, new, old)
+        expect_stored(folder, new, among=[*new, *old])
 
 
 def test_a_copy_follows_the_index_until_either_is_replaced():
@@ -43,8 +36,8 @@ def test_a_copy_follows_the_index_until_either_is_replaced():
         replace(replaced, since, [3])
         add(replaced, [4])
         add(other, [5])
-        expect_report(replaced, [2, 3, 4], [1, 5])
-        expect_report(other, [1, 2, 5], [3, 4])
+        expect_stored(replaced, [2, 3, 4], among=range(1, 6))
+        expect_stored(other, [1, 2, 5], among=range(1, 6))
 
 
 run_tests(globals())

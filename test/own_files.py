@@ -4,20 +4,16 @@ import itertools
 import os
 import shutil
 import subprocess
-import tempfile
 from pathlib import Path
 
-from harness import PROGRAM, create, lines, manifest, report, run_tests, wait_for
+from harness import PROGRAM, create, expect_stored, leave_midway, lines, new_folder, run_tests
 
 LISTED = [1, 2]
 
 
 def files_of_a_killed_create():
     """Whatever they're named, these are the files that it works in."""
-    creator = subprocess.Popen([PROGRAM, "create", "--into", "killed"], stdin=subprocess.PIPE, text=True)
-    creator.stdin.write(lines(range(10_000)))
-    creator.stdin.flush()
-    wait_for(lambda: any(file.stat().st_size > 100_000 for file in Path().glob("killed/*")))
+    creator = leave_midway("create", "killed", range(10_000))
     creator.kill()
     creator.communicate()
     return list(Path("killed").iterdir())
@@ -30,10 +26,6 @@ def write_from(command, folder, file, is_redirected, options=()):
         done = subprocess.run(arguments if is_redirected else [*arguments, file], stdin=stdin)
     assert done.returncode in [0, 2], done
     return done.returncode == 0
-
-
-def new_folder():
-    return Path(tempfile.mkdtemp(dir=".")).resolve()
 
 
 def test_a_list_is_never_harmed_and_is_either_stored_whole_or_refused():
@@ -60,8 +52,7 @@ def test_a_list_is_never_harmed_and_is_either_stored_whole_or_refused():
         for kept in [file, folder / name]:
             assert kept.exists() and kept.read_text() == lines(LISTED), f"{case}: the list was harmed"
         if succeeded:
-            got = subprocess.check_output([PROGRAM, "diff", "--index", folder], input=manifest(LISTED), text=True)
-            assert got == report(LISTED, []), (case, got)
+            expect_stored(folder, LISTED, among=LISTED)
         else:
             assert name in OWN_NAMES and sorted(folder.iterdir()) == before, case
 

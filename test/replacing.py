@@ -8,33 +8,22 @@ import threading
 from concurrent.futures import ThreadPoolExecutor
 from pathlib import Path
 
-from harness import PROGRAM, Differ, add, create, index_process, lines, manifest, mark, remove
-from harness import replace, report, run_tests, wait_for
+from harness import PROGRAM, SILENT_SUCCESS, Differ, add, create, expect_refusal, expect_stored
+from harness import finish_command, index_process, leave_midway, lines, mark, remove, replace
+from harness import report, run_tests
 
+LAYERS = range(1, 7)
 FILLER = range(100, 10_000)
 
 
 def begin_replace(folder, since):
-    """Returns a `replace` that has written FILLER to its draft, and is waiting for more."""
-    earlier = set(Path(folder).iterdir())
-    command = [PROGRAM, "replace", "--into", folder, "--since", str(since)]
-    pipes = {name: subprocess.PIPE for name in ["stdin", "stdout", "stderr"]}
-    replacer = subprocess.Popen(command, text=True, **pipes)
-    replacer.stdin.write(lines(FILLER))
-    replacer.stdin.flush()
-    wait_for(lambda: any(file.stat().st_size > 100_000 for file in set(Path(folder).iterdir()) - earlier))
-    return replacer
+    return leave_midway("replace", folder, FILLER, ["--since", str(since)])
 
 
-def expect_refusal(replacer, word):
-    printed, said = replacer.communicate()
-    assert (replacer.returncode, printed) == (2, "") and word in said, (replacer.returncode, said)
-
-
-def expect_stored(folder, stored):
-    layers = range(1, 7)
-    got = subprocess.check_output([PROGRAM, "diff", "--index", folder], input=manifest(layers), text=True)
-    assert got == report(stored, [layer for layer in layers if layer not in stored]), got
+def kill(replacer):
+    process = index_process(replacer)
+    os.kill(int(process.name), signal.SIGKILL)
+    expect_refusal(finish_command(replacer), "crashed")
 
 
 def test_nothing_waits_while_the_list_is_read():
@@ -46,7 +35,7 @@ def test_nothing_waits_while_the_list_is_read():
     differ.send([1, 2, 3, 4, 5, 6])
     differ.expect(report([1, 3, 4], [2, 5, 6]))
 
-    assert replacer.communicate(lines([2, 5, 6])) == ("", "") and replacer.returncode == 0
+    assert finish_command(replacer, [2, 5, 6]) == SILENT_SUCCESS
     differ.send([1, 2, 3, 4, 5, 6])
     differ.expect(report([1, 4, 6], [2, 3, 5]))
     assert differ.finish(0) == ""
@@ -66,8 +55,8 @@ def test_a_mark_that_is_lost_meanwhile_is_refused():
         create(folder, [1])
         replacer = begin_replace(folder, mark(folder))
         lose_mark(folder)
-        expect_refusal(replacer, "mark")
-        expect_stored(folder, stored)
+        expect_refusal(finish_command(replacer), "mark")
+        expect_stored(folder, stored, among=LAYERS)
         assert os.listdir(folder) == ["digests"]
 
 
@@ -80,7 +69,7 @@ def test_an_index_that_is_lost_meanwhile_is_not_started_again():
         replacer = begin_replace(folder, mark(folder))
         lose(Path(folder, "digests"))
         left = [file.read_bytes() for file in Path(folder).glob("digests")]
-        expect_refusal(replacer, word)
+        expect_refusal(finish_command(replacer), word)
         assert [file.read_bytes() for file in Path(folder).iterdir()] == left
 
 
@@ -91,15 +80,9 @@ def test_a_folder_that_was_moved_away_is_not_replaced():
     replacer = begin_replace("moved", 1)
     os.rename("moved", "retired")
     os.rename("next", "moved")
-    expect_refusal(replacer, "moved")
-    expect_stored("retired", [1])
-    expect_stored("moved", [2])
-
-
-def kill(replacer):
-    process = index_process(replacer)
-    os.kill(int(process.name), signal.SIGKILL)
-    expect_refusal(replacer, "crashed")
+    expect_refusal(finish_command(replacer), "moved")
+    expect_stored("retired", [1], among=LAYERS)
+    expect_stored("moved", [2], among=LAYERS)
 
 
 def test_a_killed_replace_keeps_its_mark_and_the_next_clears_up():
@@ -108,13 +91,13 @@ def test_a_killed_replace_keeps_its_mark_and_the_next_clears_up():
     for _ in range(3):
         kill(begin_replace("killed", since))
         assert len(os.listdir("killed")) == 2
-    expect_stored("killed", [1])
+    expect_stored("killed", [1], among=LAYERS)
 
     # One that's still running keeps its draft, and clears up after one that died meanwhile.
     survivor = begin_replace("killed", since)
     kill(begin_replace("killed", since))
-    assert survivor.communicate(lines([2])) == ("", "") and survivor.returncode == 0
-    expect_stored("killed", [2])
+    assert finish_command(survivor, [2]) == SILENT_SUCCESS
+    expect_stored("killed", [2], among=LAYERS)
     assert os.listdir("killed") == ["digests"]
 
 
@@ -130,7 +113,7 @@ def test_only_drafts_are_cleared_up():
     before = sorted(os.listdir("tidy"))
     subprocess.run([PROGRAM, "replace", "--into", "tidy", "--since", str(since), draft], check=True)
     assert sorted(os.listdir("tidy")) == before and draft.read_text() == lines([2])
-    expect_stored("tidy", [2])
+    expect_stored("tidy", [2], among=LAYERS)
 
 
 def test_the_file_keeps_its_permissions():

@@ -5,7 +5,7 @@ import re
 import subprocess
 from pathlib import Path
 
-from harness import PROGRAM, digest, lines, refusal, replace, run_tests
+from harness import PROGRAM, digest, expect_refusal, lines, replace, run_command, run_tests
 
 ODD = digest(1).replace("sha256", "sha2-256+b.x_1")
 
@@ -72,9 +72,9 @@ def test_a_saved_mark_outlasts_refusals_and_keeps_the_changes_since():
     write_index("changed", SAVED)
     command = [PROGRAM, "remove", "--into", "changed"]
     done = subprocess.run(command, input=f"{digest(4)}\n-{digest(1)}\n", text=True, capture_output=True)
-    assert (done.returncode, done.stdout) == (2, "") and "line 2" in done.stderr, done
-    assert "already" in refusal("create", "changed", [7])
-    assert "--count" in refusal("replace", "changed", [1], ["--since", "2", "--count", "2"])
+    expect_refusal((done.returncode, done.stdout, done.stderr), "line 2")
+    expect_refusal(run_command("create", "changed", [7]), "already")
+    expect_refusal(run_command("replace", "changed", [1], ["--since", "2", "--count", "2"]), "--count")
 
     replace("changed", 2, [])
     got = subprocess.check_output([PROGRAM, "diff", "--index", "changed"], input=json.dumps(WEB_APP), text=True)
@@ -93,7 +93,7 @@ stack web app
 def test_a_saved_index_with_an_altered_digest_is_refused():
     header = "layer-index 1 00000000000000d1 05bf2c43d2506052 b3d32bf0b6d5d1a2\n"  # For layers 1 and 2.
     write_index("altered", header + lines([1, 3]))
-    assert "damaged" in refusal("add", "altered", [4])
+    expect_refusal(run_command("add", "altered", [4]), "damaged")
 
 
 run_tests(globals())
