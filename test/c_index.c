@@ -1,4 +1,4 @@
-// Lets faults.py watch the calls that the index makes to the C library and to its set, and make any
+// Lets c_index.py watch the calls that the index makes to the C library and to its set, and make any
 // of them fail. The linker's --wrap sends them here.
 #define _DEFAULT_SOURCE
 #include <errno.h>
@@ -17,7 +17,7 @@ int (*before_call)(const char *name, int file);
     return failure;                                              \
   }
 
-// faults.py has its own model of what a sync keeps, so it needn't wait for the real disk.
+// disk.py has a model of what a sync keeps, so the tests needn't wait for the real disk.
 static int skip_sync(int file) { return (void)file, 0; }
 #define __real_fsync skip_sync
 
