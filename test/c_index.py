@@ -73,6 +73,13 @@ def replace(folder, since, numbers):
     return write_draft(numbers, C.index_draft_begin_replacement, bytes(folder), ctypes.c_uint64(since))
 
 
+def abandon_replacement(folder, since):
+    """Begins one, if it can, and closes it at once."""
+    draft = ctypes.c_void_p()
+    if not C.index_draft_begin_replacement(bytes(folder), ctypes.c_uint64(since), ctypes.byref(draft)):
+        C.index_draft_close(draft)
+
+
 def add(folder, numbers):
     return C.index_file_append(bytes(folder), *c_digests(numbers))
 

@@ -1,13 +1,13 @@
 #!/usr/bin/env python3
 """Runs one call of the C index at each step of another, to test its locks and who waits for whom."""
-import ctypes
 import fcntl
 import itertools
 import os
 from pathlib import Path
 
-from c_index import BULK, C, INDEX_ABSENT, INDEX_DAMAGED, INDEX_USED_MARK, INDEX_WRONG_MARK, LAYERS
-from c_index import add, create, look_up, mark, open_index, remove, replace, stored_in, watching
+from c_index import BULK, INDEX_ABSENT, INDEX_DAMAGED, INDEX_USED_MARK, INDEX_WRONG_MARK, LAYERS
+from c_index import abandon_replacement, add, create, look_up, mark, open_index, remove, replace
+from c_index import stored_in, watching
 from harness import digest, new_folder, run_tests
 
 
@@ -64,21 +64,44 @@ class Store:
         os.rename(other / "digests", self.folder / "digests")
 
 
-def while_writing(work, folder, write_at):
-    """Before each call that a writer could get ahead of, runs write_at(how many such came earlier)."""
-    chances, is_writing = [], False
+def any_call(_name):
+    return True
+
+
+def any_but_the_sets(name):
+    return name != b"digest_set_add"  # That touches no file.
+
+
+def while_writing(work, folder, write_at, watch=any_but_the_sets):
+    """Before each watched call that a writer could get ahead of, runs write_at(how many came earlier).
+    Returns the work's result, those calls, and the ones that it made while writers had to wait."""
+    chances, locked, is_writing = [], [], False
 
     def before_call(name, _descriptor):
         nonlocal is_writing
-        if name != b"digest_set_add" and not is_writing and can_lock(folder):  # That touches no file.
+        if is_writing or not watch(name):
+            return 0
+        if can_lock(folder):
             is_writing = True
             write_at(len(chances))
             is_writing = False
             chances.append(name)
+        else:
+            locked.append(name)
         return 0
 
     with watching(before_call):
-        return work(), chances
+        return work(), chances, locked
+
+
+def only_at(at, change, folder):
+    """A `write_at` that makes one change, which has to succeed."""
+
+    def write_at(chance):
+        if chance == at:
+            assert change(folder) == 0
+
+    return write_at
 
 
 def test_add_notices_what_changes_while_it_checks_the_file():
@@ -131,7 +154,7 @@ def test_an_answer_has_all_that_was_stored_before_it_was_given():
                 if write := writes(chance):
                     write(store)
 
-            answer, chances = while_writing(lambda: look_up(index), store.folder, write_at)
+            answer, chances, _ = while_writing(lambda: look_up(index), store.folder, write_at)
         assert answer == store.layers, (earlier_change, chances, answer, store.layers)
         # Nor may a rebuild, which is long, keep writers out.
         assert chances.count(b"getline") >= (1 if earlier_change in [Store.add, Store.remove] else 2), chances
@@ -154,11 +177,7 @@ def test_nothing_that_comes_during_a_change_is_lost():
             folder = new_folder()
             assert (create(folder, [1, 2, 3]), mark(folder)) == (0, 1)
 
-            def write_at(chance):
-                if chance == at:
-                    assert interruption(folder) == 0
-
-            error, chances = while_writing(lambda: work(folder), folder, write_at)
+            error, chances, _ = while_writing(lambda: work(folder), folder, only_at(at, interruption, folder))
             if at == len(chances):
                 assert at > 3, chances
                 return
@@ -196,7 +215,7 @@ def test_a_replacement_never_undoes_a_change_of_permissions():
                     change(file)
                     given.append((file.stat().st_mode, file.stat().st_gid))
 
-            error, chances = while_writing(lambda: replace(folder, 1, [2]), folder, write_at)
+            error, chances, _ = while_writing(lambda: replace(folder, 1, [2]), folder, write_at)
             if at == len(chances):
                 assert error == 0 and at > 3, chances
                 break
@@ -235,7 +254,7 @@ def test_commands_through_linked_folders_act_as_if_they_took_turns():
         for at in itertools.count():
             folder, copy = start()
             others = []
-            result, chances = while_writing(
+            result, chances, _ = while_writing(
                 lambda: work(folder), copy, lambda chance: chance == at and others.append(other(copy))
             )
             if at == len(chances):
@@ -248,39 +267,15 @@ def test_commands_through_linked_folders_act_as_if_they_took_turns():
 def test_an_answer_has_all_that_was_stored_through_a_linked_folder():
     store = Store([1])
     with open_index(linked_copy(store.folder)) as index:
-        answer, chances = while_writing(lambda: look_up(index), store.folder, lambda chance: store.add())
+        answer, chances, _ = while_writing(lambda: look_up(index), store.folder, lambda chance: store.add())
     assert answer == store.layers and len(chances) < len(LAYERS) - 1, (chances, answer)
-
-
-def calls_around(work, folder, at, interruption):
-    """Runs the interruption at the work's chance number `at`. Returns the work's result, the calls
-    that it made while others could go ahead, and those that it made while they had to wait."""
-    free, locked, is_interrupting = [], [], False
-
-    def before_call(name, _descriptor):
-        nonlocal is_interrupting
-        if is_interrupting:
-            return 0
-        if not can_lock(folder):
-            locked.append(name)
-            return 0
-        if len(free) == at:
-            is_interrupting = True
-            assert interruption(folder) == 0
-            is_interrupting = False
-        free.append(name)
-        return 0
-
-    with watching(before_call):
-        return work(folder), free, locked
 
 
 def test_an_add_keeps_nobody_waiting_while_it_checks_a_replacement():
     folder, listed = new_folder(), range(100, 5100)
     assert (create(folder, [1]), mark(folder)) == (0, 1)
-    error, free, locked = calls_around(
-        lambda folder: add(folder, [2]), folder, 2, lambda folder: replace(folder, 1, listed)
-    )
+    write_at = only_at(2, lambda folder: replace(folder, 1, listed), folder)
+    error, free, locked = while_writing(lambda: add(folder, [2]), folder, write_at, any_call)
     assert (error, stored_in(folder)) == (0, {2})
     assert (free.count(b"getline"), locked.count(b"getline")) == (2 + len(listed) + 1, 0), locked.count(b"getline")
 
@@ -299,16 +294,11 @@ def test_whatever_changes_nobody_waits_for_a_long_read_and_nothing_is_loaded_twi
         lambda folder: remove(linked_copy(folder), BULK),
     ]
 
-    def begin_replacement(folder):
-        draft = ctypes.c_void_p()
-        if not C.index_draft_begin_replacement(bytes(folder), ctypes.c_uint64(1), ctypes.byref(draft)):
-            C.index_draft_close(draft)
-
     works = [
         lambda folder: add(folder, [2]),
         lambda folder: remove(folder, [2]),
         mark,
-        begin_replacement,
+        lambda folder: abandon_replacement(folder, 1),
         stored_in,
         lambda folder: look_up(running),
     ]
@@ -319,7 +309,8 @@ def test_whatever_changes_nobody_waits_for_a_long_read_and_nothing_is_loaded_twi
             assert (create(folder, [3]), mark(folder)) == (0, 1)
             with open_index(folder) as running:
                 assert look_up(running) == {3}
-                result, free, locked = calls_around(work, folder, at, change)
+                write_at = only_at(at, change, folder)
+                result, free, locked = while_writing(lambda: work(folder), folder, write_at, any_call)
             if at == len(free):
                 break
 
@@ -334,20 +325,15 @@ def test_whatever_changes_nobody_waits_for_a_long_read_and_nothing_is_loaded_twi
 
 def test_a_stream_of_long_changes_keeps_no_command_from_ending():
     for work, expected in [(lambda folder: add(folder, [2]), 0), (stored_in, {1})]:
-        folder, tries, is_writing = new_folder(), 0, False
+        folder = new_folder()
         assert create(folder, [1]) == 0
 
-        def write_before_each_lock(name, _descriptor):
-            nonlocal tries, is_writing
-            if name == b"flock" and not is_writing and can_lock(folder):
-                tries, is_writing = tries + 1, True
-                assert tries < 10, "the writers kept it from ending"
-                assert add(folder, BULK) == 0
-                is_writing = False
-            return 0
+        def write_at(chance):
+            assert chance < 9, "the writers kept it from ending"
+            assert add(folder, BULK) == 0
 
-        with watching(write_before_each_lock):
-            assert work(folder) == expected
+        result, _, _ = while_writing(lambda: work(folder), folder, write_at, lambda name: name == b"flock")
+        assert result == expected
 
 
 def test_damage_in_a_long_change_is_still_refused():
@@ -360,7 +346,8 @@ def test_damage_in_a_long_change_is_still_refused():
         for work in [lambda folder: add(folder, [2]), stored_in]:
             folder = new_folder()
             assert (create(folder, [1]), mark(folder)) == (0, 1)
-            result, _, _ = calls_around(work, folder, 2, lambda folder: change(folder) or damage(folder))
+            write_at = only_at(2, lambda folder: change(folder) or damage(folder), folder)
+            result, _, _ = while_writing(lambda: work(folder), folder, write_at, any_call)
             assert result == INDEX_DAMAGED
 
 
