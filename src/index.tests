@@ -86,7 +86,7 @@ type Event =
 
 type Replacement { draft: Draft, since: Int, listed: List<Handful> }
 
-// The ticket's rules for marks and replacements, with no file.
+// What changes, marks and replacements have to leave stored, with no file.
 type Model {
   stored: Set<Int> = Set(),
   named_since_mark: Set<Int> = Set(),

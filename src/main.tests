@@ -4,132 +4,15 @@ import server/scenarios { CommandResult, main_host, run_command, start_command, 
 import ./drafts { batch_size }
 import ./samples { digest, manifest }
 
+// There are few layers, so that they're often repeated and often stored.
+type Few = Int where 0 <= it < 6
+
+type Miscount = Int where -2 <= it <= 2
+
 fn with_tool(scene: fn()) { scenarios.run(main, autostart: false, scene) }
 
-test "create and add take a digest on each line, and skip blank lines" with scenarios {
-  with_tool(() => {
-    for command in ["create", "add"] {
-      expect run_command("{command} --into store", input: "{digest(1)}\r\n\n{digest(2)}")
-        == CommandResult {}
-    }
-  })
-}
-
-test "create and add refuse a line that isn't exactly a digest" with scenarios {
-  command = each("create", "add")
-  with_tool(() => {
-    expect run_command("{command} --into store", input: "{digest(1)}\n\n {digest(2)}\n")
-      == CommandResult {
-        exit_code: 2,
-        stderr: "layerdiff: line 3 isn't a digest, so nothing was added\n",
-      }
-  })
-}
-
-test "add doesn't start an index, and create doesn't replace one" with scenarios {
-  with_tool(() => {
-    expect run_command("add --into store", input: digest(1))
-      == CommandResult { exit_code: 2, stderr: "layerdiff: store: the folder has no index\n" }
-    store([1])
-    expect run_command("create --into store", input: digest(2)) == CommandResult {
-      exit_code: 2,
-      stderr: "layerdiff: store: the folder already has an index\n",
-    }
-
-    expect diff([manifest("web", [(1, 5), (2, 7)])]).stdout
-      == "stack web\n  shared {digest(1)}\n  missing {digest(2)} 7\n  bytes to copy: 7\n"
-  })
-}
-
-test "a failed listing doesn't become an index" with scenarios {
-  with_tool(() => {
-    refused = run_command("create --into store", input: "")
-    expect refused.exit_code == 2 and refused.stdout == "" and refused.stderr.contains("--count")
-    expect diff([manifest("web", [(1, 5)])])
-      == CommandResult { exit_code: 2, stderr: "layerdiff: store: the folder has no index\n" }
-  })
-}
-
-test "a list that was cut off is refused, and the whole one is then taken" with scenarios {
-  (a, b, c) = (digest(10), digest(11), digest(12))
-  with_tool(() => {
-    write_file("list", "{a}\n\n{b}\n{a}\n")
-    write_file(
-      "queue",
-      "{manifest("web", [(10, 900), (12, 35), (11, 7)])}\n\n{manifest("api", [(12, 35), (12, 35)])}",
-    )
-    expect run_command("create --into store --count 3", input: "{a}\n{b}\n") == CommandResult {
-      exit_code: 2,
-      stderr: "layerdiff: the list's length is 2 but --count is 3, so no index was made\n",
-    }
-
-    expect run_command("diff --index store queue")
-      == CommandResult { exit_code: 2, stderr: "layerdiff: store: the folder has no index\n" }
-    expect run_command("create --into store --count 3 list") == CommandResult {}
-    expect run_command("diff --index store queue") == CommandResult {
-      stdout: """
-        stack web
-          shared {a}
-          shared {b}
-          missing {c} 35
-          bytes to copy: 35
-        stack api
-          missing {c} 35
-          bytes to copy: 35
-
-        """,
-    }
-  })
-}
-
-test "an index of an empty store takes --count 0" with scenarios {
-  with_tool(() => {
-    expect run_command("create --into store --count 0", input: "{digest(10)}\n") == CommandResult {
-      exit_code: 2,
-      stderr: "layerdiff: the list's length is 1 but --count is 0, so no index was made\n",
-    }
-
-    expect run_command("create --into store --count 0", input: "\n  \n") == CommandResult {}
-    expect run_command("add --into store", input: "") == CommandResult {}
-    expect diff([manifest("web", [(10, 900), (12, 35), (11, 7)])]) == CommandResult {
-      stdout: """
-        stack web
-          missing {digest(10)} 900
-          missing {digest(12)} 35
-          missing {digest(11)} 7
-          bytes to copy: 942
-
-        """,
-    }
-  })
-}
-
-test "only create takes a count, and only a whole number from 0 up" with scenarios {
-  arguments = each(
-    "create --count -1",
-    "create --count 1.0",
-    "create --count x",
-    "create --count=",
-    "add --count 1",
-  )
-  with_tool(() => {
-    refused = run_command("{arguments} --into store", input: digest(1))
-    expect refused.exit_code == 2 and refused.stdout == "" and refused.stderr.contains("--count")
-    expect refused.stderr.contains("--help")
-  })
-}
-
-test "create loses no digest at the edge of a batch" with scenarios {
-  numbers = List.filled_by(batch_size + each(-1, 0, 1), number => Size(number))
-  with_tool(() => {
-    store(numbers)
-    expect diff([manifest("web", numbers.map(number => (number, 1)))]).stdout
-      .ends_with("  bytes to copy: 0\n")
-  })
-}
-
 fn store(numbers: [Size]) {
-  input = numbers.map(digest).join("\n")
+  input = list_of(numbers).trim_end()  // A list's last line needs no newline.
   expect run_command("create --into store --count {numbers.size}", input: input) == CommandResult {}
 }
 
@@ -149,6 +32,148 @@ fn shared_layers() -> List<Size> {
 
 fn refusal(reason: Str) -> CommandResult {
   CommandResult { exit_code: 2, stderr: "layerdiff: {reason}\n" }
+}
+
+fn expect_refusal(ran: CommandResult, mentioning: Str) {
+  expect ran.exit_code == 2 and ran.stdout == "" and ran.stderr.contains(mentioning)
+}
+
+fn expect_mark(number: Int) {
+  expect run_command("mark --into store") == CommandResult { stdout: "{number}\n" }
+}
+
+fn diff_with_summary(queue: [Text]) -> CommandResult {
+  run_command("diff --index store --summary", input: queue.join("\n"))
+}
+
+// Checks that `--summary` adds just this block to what `diff` does without it.
+fn expect_summary(queue: [Text], summary: Str) {
+  plain = diff(queue)
+  expected = CommandResult { ..plain, stdout: plain.stdout + summary }
+  expect diff_with_summary(queue) == expected
+
+  write_file("queue", queue.join("\n"))
+  expect run_command("diff --index store --summary queue") == expected
+}
+
+// The numbers of the lines that a differ has dealt with, if each stack is named for its line.
+fn dealt_with(stdout: Str, stderr: Str) -> List<Int> {
+  reported = stdout.lines().filter_map(line => line.strip_prefix("stack ")?.to_int())
+  refused =
+    stderr.lines().filter_map(line => line.strip_prefix("layerdiff: line ")?.cut(':').0.to_int())
+
+  (reported + refused).sorted()
+}
+
+test "create and add take a digest on each line, and skip blank lines" with scenarios {
+  with_tool(() => {
+    for command in ["create", "add"] {
+      expect run_command("{command} --into store", input: "{digest(1)}\r\n\n{digest(2)}")
+        == CommandResult {}
+    }
+  })
+}
+
+test "create and add refuse a line that isn't exactly a digest" with scenarios {
+  command = each("create", "add")
+  with_tool(() => {
+    expect run_command("{command} --into store", input: "{digest(1)}\n\n {digest(2)}\n")
+      == refusal("line 3 isn't a digest, so nothing was added")
+  })
+}
+
+test "add doesn't start an index, and create doesn't replace one" with scenarios {
+  with_tool(() => {
+    expect run_command("add --into store", input: digest(1))
+      == refusal("store: the folder has no index")
+    store([1])
+    expect run_command("create --into store", input: digest(2))
+      == refusal("store: the folder already has an index")
+
+    expect diff([manifest("web", [(1, 5), (2, 7)])]).stdout
+      == "stack web\n  shared {digest(1)}\n  missing {digest(2)} 7\n  bytes to copy: 7\n"
+  })
+}
+
+test "a failed listing doesn't become an index" with scenarios {
+  with_tool(() => {
+    refused = run_command("create --into store", input: "")
+    expect_refusal(refused, mentioning: "--count")
+    expect diff([manifest("web", [(1, 5)])]) == refusal("store: the folder has no index")
+  })
+}
+
+test "a list that was cut off is refused, and the whole one is then taken" with scenarios {
+  (a, b, c) = (digest(10), digest(11), digest(12))
+  with_tool(() => {
+    write_file("list", "{a}\n\n{b}\n{a}\n")
+    write_file(
+      "queue",
+      "{manifest("web", [(10, 900), (12, 35), (11, 7)])}\n\n{manifest("api", [(12, 35), (12, 35)])}",
+    )
+    expect run_command("create --into store --count 3", input: list_of([10, 11]))
+      == refusal("the list's length is 2 but --count is 3, so no index was made")
+
+    expect run_command("diff --index store queue") == refusal("store: the folder has no index")
+    expect run_command("create --into store --count 3 list") == CommandResult {}
+    expect run_command("diff --index store queue") == CommandResult {
+      stdout: """
+        stack web
+          shared {a}
+          shared {b}
+          missing {c} 35
+          bytes to copy: 35
+        stack api
+          missing {c} 35
+          bytes to copy: 35
+
+        """,
+    }
+  })
+}
+
+test "an index of an empty store takes --count 0" with scenarios {
+  with_tool(() => {
+    expect run_command("create --into store --count 0", input: list_of([10]))
+      == refusal("the list's length is 1 but --count is 0, so no index was made")
+
+    expect run_command("create --into store --count 0", input: "\n  \n") == CommandResult {}
+    expect run_command("add --into store", input: "") == CommandResult {}
+    expect diff([manifest("web", [(10, 900), (12, 35), (11, 7)])]) == CommandResult {
+      stdout: """
+        stack web
+          missing {digest(10)} 900
+          missing {digest(12)} 35
+          missing {digest(11)} 7
+          bytes to copy: 942
+
+        """,
+    }
+  })
+}
+
+test "create's count has to be a whole number from 0 up, and add takes none" with scenarios {
+  arguments = each(
+    "create --count -1",
+    "create --count 1.0",
+    "create --count x",
+    "create --count=",
+    "add --count 1",
+  )
+  with_tool(() => {
+    refused = run_command("{arguments} --into store", input: digest(1))
+    expect_refusal(refused, mentioning: "--count")
+    expect refused.stderr.contains("--help")
+  })
+}
+
+test "create loses no digest at the edge of a batch" with scenarios {
+  numbers = List.filled_by(batch_size + each(-1, 0, 1), number => Size(number))
+  with_tool(() => {
+    store(numbers)
+    expect diff([manifest("web", numbers.map(number => (number, 1)))]).stdout
+      .ends_with("  bytes to copy: 0\n")
+  })
 }
 
 test "a digest goes however often it was added, and a later add stores it again" with scenarios {
@@ -174,10 +199,6 @@ test "remove takes nothing out if a line is bad, and doesn't start an index" wit
       == refusal("line 2 isn't a digest, so nothing was removed")
     expect shared_layers() == [1, 2]
   })
-}
-
-fn expect_mark(number: Int) {
-  expect run_command("mark --into store") == CommandResult { stdout: "{number}\n" }
 }
 
 test "marks count up from 1, change no report, and don't start an index" with scenarios {
@@ -231,7 +252,7 @@ test "a replacement keeps the changes since its mark, and uses the mark up" with
     }
 
     expect run_command("replace --into store --since 1 --count 5 list") == CommandResult {}
-    expect run_command("replace --into store --since 1", input: "{b}\n")
+    expect run_command("replace --into store --since 1", input: list_of([11]))
       == refusal("store: a replacement has already used up that mark")
     expect diff(stack) == CommandResult {
       stdout: """
@@ -260,7 +281,7 @@ test "replace takes no number but the newest mark" with scenarios {
     expect_mark(1)
     expect_mark(2)
     refused = run_command("replace --into store --since {since}", input: digest(2))
-    expect refused.exit_code == 2 and refused.stdout == "" and refused.stderr.contains("mark")
+    expect_refusal(refused, mentioning: "mark")
     expect shared_layers() == [1]
     expect run_command("replace --into store --since 2", input: digest(2)) == CommandResult {}
     expect shared_layers() == [2]
@@ -314,18 +335,8 @@ test "a refused manifest doesn't hold up the rest of the queue" with scenarios {
 
 test "the differ doesn't start without an index" with scenarios {
   with_tool(() => {
-    expect diff([manifest("web", [(1, 5)])])
-      == CommandResult { exit_code: 2, stderr: "layerdiff: store: the folder has no index\n" }
+    expect diff([manifest("web", [(1, 5)])]) == refusal("store: the folder has no index")
   })
-}
-
-// The numbers of the lines that a differ has dealt with, if each stack is named for its line.
-fn dealt_with(stdout: Str, stderr: Str) -> List<Int> {
-  reported = stdout.lines().filter_map(line => line.strip_prefix("stack ")?.to_int())
-  refused =
-    stderr.lines().filter_map(line => line.strip_prefix("layerdiff: line ")?.cut(':').0.to_int())
-
-  (reported + refused).sorted()
 }
 
 test "whenever a queue grows, all that's in it by the last report is dealt with once"
@@ -367,11 +378,6 @@ test "whenever a queue grows, all that's in it by the last report is dealt with 
   })
 }
 
-// There are few layers, so that they're often repeated and often stored.
-type Few = Int where 0 <= it < 6
-
-type Miscount = Int where -2 <= it <= 2
-
 // A line that's none is blank. The count is the list's length, give or take, or is left out.
 test "create takes a list exactly when it's as long as was said" (
   lines: List<Few?>,
@@ -386,13 +392,13 @@ test "create takes a list exactly when it's as long as was said" (
     if count == length or (count is none and length > 0) {
       expect created == CommandResult {}
     } else {
-      expect created.exit_code == 2 and created.stdout == "" and created.stderr.contains("--count")
+      expect_refusal(created, mentioning: "--count")
       if count is some(number) {
         expect created.stderr.words().filter_map(word => word.trim_suffix(",").to_int())
           == [length, number]
       }
 
-      expect diff([]).stderr == "layerdiff: store: the folder has no index\n"
+      expect diff([]) == refusal("store: the folder has no index")
       expect run_command("create --into store --count {length}", input: input) == CommandResult {}
     }
 
@@ -424,20 +430,6 @@ test "matches a simple model" (stored: List<Few>, stacks: List<List<Few>>) with 
     store(stored.map(layer => layer))
     expect diff(queue) == CommandResult { stdout: expected }
   })
-}
-
-fn diff_with_summary(queue: [Text]) -> CommandResult {
-  run_command("diff --index store --summary", input: queue.join("\n"))
-}
-
-// Checks that `--summary` adds just this block to what `diff` does without it.
-fn expect_summary(queue: [Text], summary: Str) {
-  plain = diff(queue)
-  expected = CommandResult { ..plain, stdout: plain.stdout + summary }
-  expect diff_with_summary(queue) == expected
-
-  write_file("queue", queue.join("\n"))
-  expect run_command("diff --index store --summary queue") == expected
 }
 
 test "the summary has a layer once, however many stacks lack it" with scenarios {
